@@ -1,0 +1,43 @@
+// Exact lengths, and how they're written in decimal inches or millimeters.
+//
+// Every length is a whole number of ticks of 10^-19 mm. An inch is exactly 25.4 mm, so a figure of
+// up to 18 places in either unit is a whole number of ticks, and changing units never rounds.
+
+pub const max_places = 18
+
+// About 25,000 km. This leaves room in an i128 to take a percentage of any length.
+pub const max_length: i128 = 254_000_000_000_000_000_000_000_000_000
+
+pub type Length = i128 where 0 <= it <= max_length
+pub type Places = Int where 0 <= it <= max_places
+
+pub table Unit | symbol: Str | plural: Str   | finest_step: Int {
+  inch         | "in"        | "inches"      | 254
+  millimeter   | "mm"        | "millimeters" | 10
+}
+
+pub table Unit.other(self) -> Unit {
+  :inch       => :millimeter
+  :millimeter => :inch
+}
+
+// The length of a 1 in the last place of a figure that has this many places.
+pub fn Unit.step(self, places: Places) -> Length {
+  claim 0 < result <= 254_000_000_000_000_000_000
+
+  i128(@finest_step) * 10.pow(max_places - places)
+}
+
+// Whether a figure with this many places can state the length with no rounding.
+pub fn Unit.can_write(self, length: i128, places: Places) -> Bool { length % @step(places) == 0 }
+
+// Writes a length, or a negative difference of two, with exactly this many places.
+pub fn Unit.figure(self, length: i128, places: Places) -> Text {
+  require @can_write(length, places)
+
+  sign = if length < 0 { "-" } else { "" }
+  whole = length.abs() / @step(0)
+  if places == 0 { return "{sign}{whole}" }
+  decimals = Int(length.abs() % @step(0) / @step(places))
+  "{sign}{whole}.{decimals.zero_pad(places)}"
+}
