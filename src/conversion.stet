@@ -1,0 +1,98 @@
+// Chooses the figures that state a size's limits in another unit.
+import ./length { Length, Places, Unit, max_places }
+
+// The smallest and the largest that a part may be.
+pub data Limits { low: Length, high: Length } where low <= high
+
+pub fn Limits.tolerance(self) -> Length { @high - @low }
+
+pub fn Limits.contains(self, inner: Limits) -> Bool { @low <= inner.low and inner.high <= @high }
+
+// A share of a tolerance, in hundredths of a percent. All of it would leave no part to make.
+pub type Loss = Int where 0 <= it < 10_000
+
+// Limits that can be written in `unit` with `places` places, with no rounding.
+pub data Figures { limits: Limits, unit: Unit, places: Places }
+  where unit.can_write(limits.low, places) and unit.can_write(limits.high, places)
+
+// Whether these two figures would do in place of the drawn limits.
+spec fn is_acceptable(low: Int, high: Int, drawn: Limits, allowed: Loss) -> Bool {
+  drawn.low <= low <= high <= drawn.high
+    and (high - low) * 10_000 >= (drawn.high - drawn.low) * (10_000 - allowed)
+}
+
+// Whether any two figures with this many places would do, however they were chosen.
+spec fn has_acceptable(drawn: Limits, unit: Unit, places: Places, allowed: Loss) -> Bool {
+  any low: Length, high: Length {
+    unit.can_write(low, places)
+      and unit.can_write(high, places)
+      and is_acceptable(low, high, drawn, allowed)
+  }
+}
+
+// Returns the widest limits inside the drawn ones that are multiples of `step`, if there are any.
+fn round_inward(drawn: Limits, step: Length) -> Limits? {
+  require step > 0
+  claim if result is some(inner) {
+    drawn.contains(inner) and inner.low % step == 0 and inner.high % step == 0
+  }
+
+  claim every figure: Length {
+    if figure % step == 0 and drawn.low <= figure <= drawn.high {
+      result is some(inner) and inner.low <= figure <= inner.high
+    }
+  }
+
+  low = (drawn.low + step - 1) / step * step
+  high = drawn.high / step * step
+  if low > high { return none }
+  Limits { low, high }
+}
+
+// Returns the share of the drawn tolerance that was given up, in hundredths of a percent. It's
+// rounded up, so that it never understates.
+pub fn share_lost(drawn: Limits, converted: Limits) -> Int {
+  require drawn.contains(converted)
+  claim every allowed: Loss {
+    (result <= allowed) == is_acceptable(converted.low, converted.high, drawn, allowed)
+  }
+
+  lost = drawn.tolerance() - converted.tolerance()
+  if lost == 0 { return 0 }
+  Int((lost * 10_000 + drawn.tolerance() - 1) / drawn.tolerance())
+}
+
+// Returns the shortest figures in `unit` that give up no more tolerance than is allowed.
+pub fn convert(drawn: Limits, unit: Unit, allowed: Loss) -> Figures? {
+  claim if result is some(figures) {
+    figures.unit == unit and is_acceptable(figures.limits.low, figures.limits.high, drawn, allowed)
+  }
+
+  // No shorter figures would do, and it only gives up if none would.
+  claim every places: Places {
+    if has_acceptable(drawn, unit, places, allowed) {
+      result is some(figures) and figures.places <= places
+    }
+  }
+
+  // If any loss is allowed, it converts every tolerance of 10^-12 mm or more.
+  claim if allowed > 0 and drawn.high - drawn.low >= 10_000_000 { result is not none }
+
+  // The shop can't make a part that the drawing rejects, and is always left some tolerance.
+  claim if result is some(figures) {
+    every part: Length {
+      if figures.limits.low <= part <= figures.limits.high { drawn.low <= part <= drawn.high }
+    }
+  }
+
+  claim if result is some(figures) and drawn.low < drawn.high {
+    figures.limits.low < figures.limits.high
+  }
+
+  for places in 0..=max_places {
+    limits = round_inward(drawn, unit.step(places)) else continue
+    if share_lost(drawn, limits) <= allowed { return Figures { limits, unit, places } }
+  }
+
+  none
+}
