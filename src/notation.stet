@@ -1,0 +1,155 @@
+// Reads sizes as they're written on a drawing, such as 1 1/2 ±1/64 or .4988/.4995.
+import scan { Scanner }
+import ./conversion { Limits }
+import ./length { Length, Places, Unit }
+
+// This is fewer than a converted figure may have, so that there are always places to add.
+const max_written_places = 12
+
+const digits = ascii_set("0123456789")
+const blanks = ascii_set(" \t")
+
+pub table Problem | message: Str {
+  not_a_size      | "expected a size such as 2.50, 1 1/2 ±1/64, .375 +.004 -0 or .500 to .502"
+  one_deviation   | "expected two deviations, as in .375 +.004 -0, or limits, as in .500 to .502"
+  wrong_unit      | "this figure isn't in the same unit as the rest"
+  metric_fraction | "fractions are for inches, so write limits as in 15 to 16"
+  improper        | "a fraction has to be less than 1, as in 1 1/2, so write limits as in 2 to 3"
+  spaced_fraction | "write a fraction with no spaces, as in 1/2, or limits as in 1 to 2"
+  too_many_places | "a figure has to be exact in {max_written_places} decimal places"
+  too_large       | "this size is too large"
+  negative        | "the lower limit is below zero"
+}
+
+pub type Form = decimal(Places) | fraction
+pub data Figure { length: Length, form: Form }
+
+// A figure by itself leaves its tolerance to the caller.
+pub type Written = alone(Figure) | toleranced(Limits)
+
+pub fn parse_size(text: Str, unit: Unit) -> Written {
+  var input = scan.new(text)
+  _ = input.eat_token("Ø") or input.eat_token("⌀")
+  first = read_figure(edit input, unit)
+  if input.skip_to_token() is none { return :alone(first) }
+
+  limits = read_limits(edit input, first, unit)
+  if input.skip_to_token() is not none { fail Problem.not_a_size }
+  :toleranced(limits)
+}
+
+// Reads what follows a size's first figure.
+fn read_limits(edit input: Scanner, first: Figure, unit: Unit) -> Limits {
+  nominal = first.length
+  if eat_plus_minus(edit input) {
+    return plus_minus(nominal, read_figure(edit input, unit).length)
+  }
+
+  if input.eat_token("to") {
+    return between(nominal, read_figure(edit input, unit).length)
+  }
+
+  if input.eat_token("/") {
+    second = read_figure(edit input, unit)
+    if first.form == :decimal(0) and second.form == :decimal(0) { fail Problem.spaced_fraction }
+    return between(nominal, second.length)
+  }
+
+  one = read_deviation(edit input, unit)
+  if input.skip_to_token() is none { fail Problem.one_deviation }
+  _ = input.eat_token("/")
+  between(nominal + one, nominal + read_deviation(edit input, unit))
+}
+
+pub fn plus_minus(nominal: Length, deviation: Length) -> Limits {
+  between(nominal - deviation, nominal + deviation)
+}
+
+// Drawings put the high limit first as often as the low one.
+fn between(one: i128, other: i128) -> Limits {
+  if min(one, other) < 0 { fail Problem.negative }
+  high = Length.of(max(one, other)) else fail Problem.too_large
+  Limits { low: min(one, other), high }
+}
+
+fn eat_plus_minus(edit input: Scanner) -> Bool {
+  input.eat_token("±") or input.eat_token("+/-") or input.eat_token("+-")
+}
+
+fn read_deviation(edit input: Scanner, unit: Unit) -> i128 {
+  if input.eat_token("+") { return read_figure(edit input, unit).length }
+  if input.eat_token("-") or input.eat_token("−") { return -read_figure(edit input, unit).length }
+
+  // Only a zero may go without a sign, as in 12 0 -0.043.
+  if read_figure(edit input, unit).length != 0 { fail Problem.not_a_size }
+  0
+}
+
+// Reads a decimal, a fraction or a mixed number, and the unit's symbol if it follows.
+fn read_figure(edit input: Scanner, unit: Unit) -> Figure {
+  _ = input.skip_to_token()
+  figure = if eat_fraction(edit input, unit) is some(length) {
+    Figure { length, form: :fraction }
+  } else {
+    read_decimal_or_mixed(edit input, unit)
+  }
+
+  if eat_unit(edit input) is some(named) and named != unit { fail Problem.wrong_unit }
+  figure
+}
+
+fn eat_unit(edit input: Scanner) -> Unit? {
+  if input.eat_token("mm") { return :millimeter }
+  if input.eat_token("in") or input.eat_token("\"") { return :inch }
+  none
+}
+
+fn read_decimal_or_mixed(edit input: Scanner, unit: Unit) -> Figure {
+  whole = input.eat_while(digits)
+  if input.eat(".") { return decimal(whole, read_digits(edit input), unit) }
+  if whole.is_empty() { fail Problem.not_a_size }
+
+  // A zero never begins a mixed number, so +0-1/64 is two deviations.
+  figure = decimal(whole, "", unit)
+  if figure.length == 0 { return figure }
+
+  var ahead = input
+  if not ahead.eat("-") { ahead.skip_while(blanks) }
+  part = eat_fraction(edit ahead, unit) else return figure
+  input = ahead
+  Figure { length: Length.of(figure.length + part) else fail Problem.too_large, form: :fraction }
+}
+
+fn read_digits(edit input: Scanner) -> Str {
+  found = input.eat_while(digits)
+  if found.is_empty() { fail Problem.not_a_size }
+  found
+}
+
+fn decimal(whole: Str, decimals: Str, unit: Unit) -> Figure {
+  places = decimals.size
+  if places > max_written_places { fail Problem.too_many_places }
+  steps = i128.parse("{whole}{decimals}") catch _ { fail Problem.too_large }
+  ticks = steps.checked_mul(unit.step(places)) else fail Problem.too_large
+  Figure { length: Length.of(ticks) else fail Problem.too_large, form: :decimal(places) }
+}
+
+// Consumes nothing unless a fraction comes next.
+fn eat_fraction(edit input: Scanner, unit: Unit) -> Length? {
+  var ahead = input
+  above = ahead.eat_while(digits)
+  if above.is_empty() or not ahead.eat("/") { return none }
+  below = ahead.eat_while(digits)
+  if below.is_empty() or ahead.eat(".") { return none }  // 10/10.2 is a pair of limits.
+  input = ahead
+
+  // These two refusals keep limits such as 15/16 mm and 3/2 from being read as one size.
+  if unit != :inch { fail Problem.metric_fraction }
+  numerator = above.to_int() else fail Problem.too_many_places
+  denominator = below.to_int() else fail Problem.too_many_places
+  if numerator >= denominator { fail Problem.improper }
+
+  scaled = i128(numerator) * 10.pow(max_written_places)
+  if scaled % denominator != 0 { fail Problem.too_many_places }
+  scaled / denominator * unit.step(max_written_places)
+}

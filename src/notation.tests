@@ -1,0 +1,90 @@
+// Writes a size's limits, or its one figure, to six places and without the zeros at the end.
+fn parsed(text: Str, unit: Unit = :inch) -> Text {
+  match parse_size(text, unit) {
+    :alone(figure) => shown(figure.length, unit)
+    :toleranced(limits) => "{shown(limits.low, unit)} to {shown(limits.high, unit)}"
+  }
+}
+
+fn shown(length: Length, unit: Unit) -> Text { unit.figure(length, 6).without_trailing_zeros() }
+
+test "decimals, fractions and mixed numbers" {
+  expect parsed(each(".5", "0.500", "1/2", "32/64", "Ø.5", "⌀ .5 in", "1/2\"")) == "0.5"
+  expect parsed(each("1 3/64", "1-3/64", "1  3/64 in")) == "1.046875"
+  expect parsed("12 mm", :millimeter) == "12"
+}
+
+test "a figure remembers how it was written" {
+  expect parse_size("2", :inch) is :alone(Figure { form: :decimal(0), .. })
+  expect parse_size("2.000", :inch) is :alone(Figure { form: :decimal(3), .. })
+  expect parse_size(each("1/2", "2 1/2"), :inch) is :alone(Figure { form: :fraction, .. })
+}
+
+test "plus or minus" {
+  expect parsed(each("2.5 ±.01", "2.5+/-.01", "2.5 +- 0.010", "2 1/2 in ± .01 in"))
+    == "2.49 to 2.51"
+  expect parsed("1-1/2±1/64") == "1.484375 to 1.515625"
+}
+
+test "two deviations, in either order" {
+  expect parsed(each(".375 +.004 -.001", ".375 −.001 +.004", "3/8+.004/-.001")) == "0.374 to 0.379"
+  expect parsed(".375 +.003 +.001") == "0.376 to 0.378"
+  expect parsed(each("1 +0 -1/64", "1+0-1/64", "1 -1/64/+0", "1 0/-1/64")) == "0.984375 to 1"
+  expect parsed(each("12 0 -0.043", "12 0/-0.043", "12 -0.043/0"), :millimeter) == "11.957 to 12"
+}
+
+test "two limits, in either order" {
+  expect parsed(each(".500 to .502", ".502 to 1/2", ".502/.500", ".5 / .502")) == "0.5 to 0.502"
+  expect parsed(each("10/10.2", "10.2/10"), :millimeter) == "10 to 10.2"
+  expect parsed("0 to .03") == "0 to 0.03"
+}
+
+test "what could mean two things is refused" {
+  expect parsed(each(".500-.502", ".500 +.002", "1-1/64 +0")) fails :one_deviation
+  expect parsed("15/16", :millimeter) fails :metric_fraction
+  expect parsed(each("3/2", "2/2", "1/0", "1 3/2")) fails :improper
+  expect parsed(each("1 / 2", "1/ 2", "1 /2")) fails :spaced_fraction
+  expect parsed(each("1 .002 -.001", "1,5", "1,000")) fails :not_a_size
+}
+
+test "other mistakes" {
+  expect parsed(
+    each("", ".", "5.", "-1", "1e3", "1 ±", "1 ±.1 max", "1.2.3", "1 to")
+  ) fails :not_a_size
+  expect parsed(each("12 mm", "1 ±0.1mm")) fails :wrong_unit
+  expect parsed(".01 ±.02") fails :negative
+}
+
+test "the finest and the largest figures" {
+  expect parse_size(each(".000244140625", "1/4096"), :inch) is :alone(figure)
+    and figure.length * 4096 == Unit.inch.step(0)
+  expect parsed(each(".0000000000001", "1/8192", "1/3")) fails :too_many_places
+  expect parsed("1000000000") == "1000000000"
+  expect parsed(each("1000000001", "1000000000 1/2", "1000000000 ±1")) fails :too_large
+  expect parsed("9".repeat(each(20, 38, 60))) fails :too_large
+}
+
+test "a figure reads back as it was written" (unit: Unit, steps: u16, places: u8) {
+  kept = Int(places) % (max_written_places + 1)
+  length = unit.step(kept) * steps
+  expect parse_size(unit.figure(length, kept), unit)
+    == :alone(Figure { length, form: :decimal(kept) })
+}
+
+table Piece | text: Str {
+  zero      | "0"
+  one       | "1"
+  large     | "999999999"
+  point     | "."
+  slash     | "/"
+  space     | " "
+  plus      | "+"
+  minus     | "-"
+  both      | "±"
+  to        | "to"
+  inch      | "in"
+}
+
+test "any jumble is read or refused, without a panic" (pieces: List<Piece>, unit: Unit) {
+  _ = parse_size(pieces.map(piece => piece.text).join(""), unit) catch _ { return }
+}
