@@ -1,6 +1,6 @@
 // Reads sizes as they're written on a drawing, such as 1 1/2 ±1/64 or .4988/.4995.
 import scan { Scanner }
-import ./conversion { Limits }
+import ./conversion { Limits, Loss }
 import ./length { Length, Places, Unit }
 
 // This is fewer than a converted figure may have, so that there are always places to add.
@@ -19,6 +19,7 @@ pub table Problem | message: Str {
   too_many_places | "a figure has to be exact in {max_written_places} decimal places"
   too_large       | "this size is too large"
   negative        | "the lower limit is below zero"
+  not_a_loss      | "expected a percentage from 0% to 99.99%, with at most two decimal places"
 }
 
 pub type Form = decimal(Places) | fraction
@@ -152,4 +153,14 @@ fn eat_fraction(edit input: Scanner, unit: Unit) -> Length? {
   scaled = i128(numerator) * 10.pow(max_written_places)
   if scaled % denominator != 0 { fail Problem.too_many_places }
   scaled / denominator * unit.step(max_written_places)
+}
+
+// Reads a percentage such as 2.5%. The sign is required, since 0.1 could mean 10% or a length.
+pub fn parse_loss(text: Str) -> Loss {
+  number = text.strip_suffix("%") else fail Problem.not_a_loss
+  (whole, after_point) = number.trim().cut('.')
+  decimals = after_point else ""
+  if decimals.size > 2 or whole.size + decimals.size == 0 { fail Problem.not_a_loss }
+  hundredths = "{whole}{decimals.pad_end(2, '0')}".parse_digits(10) else fail Problem.not_a_loss
+  Loss.of(hundredths) else fail Problem.not_a_loss
 }

@@ -88,3 +88,10 @@ table Piece | text: Str {
 test "any jumble is read or refused, without a panic" (pieces: List<Piece>, unit: Unit) {
   _ = parse_size(pieces.map(piece => piece.text).join(""), unit) catch _ { return }
 }
+
+test "percentages" {
+  expect parse_loss(each("10%", "10 %", "10.00%")) == 1000
+  expect parse_loss(each(".5%", "0.50%")) == 50
+  expect parse_loss("0%") == 0 and parse_loss("99.99%") == 9999
+  expect parse_loss(each("10", "%", ".%", "100%", "-1%", "0.001%", "1.2.%")) fails :not_a_loss
+}

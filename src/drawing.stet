@@ -1,0 +1,103 @@
+// Reads a drawing: its title block, and then its sizes.
+import ./conversion { Limits, Loss }
+import ./length { Unit }
+import ./lines { Line, Mistake }
+import ./notation
+
+pub data Dimension {
+  name: Text,
+  line: Int,
+  written: Text,
+  limits: Limits,
+  max_loss: Loss?,  // This overrides any other allowance.
+}
+
+pub data Drawing { unit: Unit, max_loss: Loss? = none, dimensions: Map<Text, Dimension> = Map() }
+
+table Keyword | text: Str {
+  units       | "units"
+  max_loss    | "max-loss"
+}
+
+fn keyword_of(word: Str) -> Keyword? { Keyword.all.first_where(keyword => keyword.text == word) }
+
+pub fn parse(file: Str) -> Drawing {
+  entries = lines.entries(file)
+  first = entries.first() else fail Mistake { line: 1, message: "the drawing is empty" }
+  var drawing = Drawing { unit: parse_units(first) }
+  for line in entries[1..] {
+    drawing.add(line) catch notation.Problem(problem) { fail line.mistake(problem.message) }
+  }
+
+  if drawing.dimensions.is_empty() { fail first.mistake("the drawing has no sizes") }
+  drawing
+}
+
+// There's no default, since a wrong guess would be off by a factor of 25.4.
+fn parse_units(line: Line) -> Unit {
+  match line.text.words().list() {
+    ["units", "in" | "inch" | "inches"] => :inch
+    ["units", "mm" | "millimeters" | "millimetres"] => :millimeter
+    else => fail line.mistake("a drawing begins with `units in` or `units mm`")
+  }
+}
+
+fn Drawing.add(edit self, line: Line) {
+  if line.text.cut(':') is (name, some(size)) { return @add_dimension(line, name.trim(), size) }
+
+  (word, rest) = first_word(line.text)
+  keyword = keyword_of(word) else fail line.mistake("expected a size, as in `width: 2.50 ±.01`")
+  match keyword {
+    :units => fail line.mistake("a drawing has only one `units` line")
+    :max_loss => @set_max_loss(line, rest)
+  }
+}
+
+fn first_word(text: Str) -> (Str, Str) {
+  word = text.words().first() else ""
+  (word, text.trim().trim_prefix(word).trim())
+}
+
+fn Drawing.check_in_title_block(self, line: Line) {
+  if not @dimensions.is_empty() { fail line.mistake("this line has to come before the sizes") }
+}
+
+fn Drawing.set_max_loss(edit self, line: Line, percent: Str) {
+  @check_in_title_block(line)
+  if @max_loss is not none {
+    fail line.mistake("the drawing already has a `max-loss` line")
+  }
+
+  @max_loss = notation.parse_loss(percent)
+}
+
+fn Drawing.add_dimension(edit self, line: Line, name: Str, text: Str) {
+  if name.is_empty() { fail line.mistake("a size needs a name before its colon") }
+  if keyword_of(name) is not none { fail line.mistake("write `{name}` with no colon after it") }
+  if @dimensions.get(name) is some(earlier) {
+    fail line.mistake("`{name}` is already on line {earlier.line}")
+  }
+
+  (written, clause) = text.cut(',')
+  max_loss = if clause is some(after) { some(parse_own_loss(line, after)) } else { none }
+  :toleranced(limits) =
+    notation.parse_size(written, @unit) else fail line.mistake("`{name}` needs a tolerance")
+  if limits.tolerance() == 0 { fail line.mistake("`{name}` has a tolerance of zero") }
+
+  @dimensions[name] = Dimension {
+    name,
+    line: line.number,
+    written: written.words().list().join(" "),
+    limits,
+    max_loss,
+  }
+}
+
+fn parse_own_loss(line: Line, clause: Str) -> Loss {
+  (word, percent) = first_word(clause)
+  if keyword_of(word) != :max_loss {
+    fail line.mistake("only `max-loss` can follow a comma, and decimals take a point")
+  }
+
+  notation.parse_loss(percent)
+}
