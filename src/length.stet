@@ -41,3 +41,14 @@ pub fn Unit.figure(self, length: i128, places: Places) -> Text {
   decimals = Int(length.abs() % @step(0) / @step(places))
   "{sign}{whole}.{decimals.zero_pad(places)}"
 }
+
+// Writes two lengths that came from figures in this unit, with the fewest places that state both.
+pub fn Unit.span(self, low: i128, high: i128) -> Text {
+  for places in 0..=max_places {
+    if @can_write(low, places) and @can_write(high, places) {
+      return "{@figure(low, places)} to {@figure(high, places)}"
+    }
+  }
+
+  panic("the lengths came from figures in this unit")
+}

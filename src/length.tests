@@ -28,3 +28,9 @@ test "a figure's digits count its steps" (unit: Unit, steps: u32, places: Places
   expect figure.replace(".", "").to_int() == count
   expect (figure.cut('.').1 else "").size == places
 }
+
+test "a span's two figures have the same places, and no more than they need" {
+  thousandth = Unit.inch.step(3)
+  expect Unit.inch.span(500 * thousandth, 502 * thousandth) == "0.500 to 0.502"
+  expect Unit.inch.span(-1000 * thousandth, 0) == "-1 to 0"
+}
