@@ -1,22 +1,30 @@
 // Reads a drawing: its title block, and then its sizes.
 import ./conversion { Limits, Loss }
-import ./length { Unit }
+import ./implied { Tolerances }
+import ./length { Length, Unit }
 import ./lines { Line, Mistake }
-import ./notation
+import ./notation { Form }
 
 pub data Dimension {
   name: Text,
   line: Int,
   written: Text,
+  implied_deviation: Length?,  // This is none if a tolerance was written beside it.
   limits: Limits,
   max_loss: Loss?,  // This overrides any other allowance.
 }
 
-pub data Drawing { unit: Unit, max_loss: Loss? = none, dimensions: Map<Text, Dimension> = Map() }
+pub data Drawing {
+  unit: Unit,
+  max_loss: Loss? = none,
+  tolerances: Tolerances = Tolerances {},
+  dimensions: Map<Text, Dimension> = Map(),
+}
 
 table Keyword | text: Str {
   units       | "units"
   max_loss    | "max-loss"
+  tolerance   | "tolerance"
 }
 
 fn keyword_of(word: Str) -> Keyword? { Keyword.all.first_where(keyword => keyword.text == word) }
@@ -50,6 +58,7 @@ fn Drawing.add(edit self, line: Line) {
   match keyword {
     :units => fail line.mistake("a drawing has only one `units` line")
     :max_loss => @set_max_loss(line, rest)
+    :tolerance => @add_tolerance(line, rest)
   }
 }
 
@@ -71,6 +80,21 @@ fn Drawing.set_max_loss(edit self, line: Line, percent: Str) {
   @max_loss = notation.parse_loss(percent)
 }
 
+fn Drawing.add_tolerance(edit self, line: Line, text: Str) {
+  @check_in_title_block(line)
+  (word, deviation) = first_word(text)
+  form = implied.parse_form(word)
+    else fail line.mistake("expected `tolerance .XX ±.01` or `tolerance fraction ±1/64`")
+  if @tolerances.stated.has(form) { fail line.mistake("`{word}` already has a tolerance") }
+  @tolerances.stated[form] = notation.parse_plus_minus(deviation, @unit)
+}
+
+fn Drawing.implied_deviation(self, line: Line, name: Str, form: Form) -> Length {
+  @tolerances.deviation(form, @unit) else fail line.mistake(
+    "`{name}` needs a tolerance beside it, or a line `tolerance {implied.form_name(form)} ±...`"
+  )
+}
+
 fn Drawing.add_dimension(edit self, line: Line, name: Str, text: Str) {
   if name.is_empty() { fail line.mistake("a size needs a name before its colon") }
   if keyword_of(name) is not none { fail line.mistake("write `{name}` with no colon after it") }
@@ -80,14 +104,23 @@ fn Drawing.add_dimension(edit self, line: Line, name: Str, text: Str) {
 
   (written, clause) = text.cut(',')
   max_loss = if clause is some(after) { some(parse_own_loss(line, after)) } else { none }
-  :toleranced(limits) =
-    notation.parse_size(written, @unit) else fail line.mistake("`{name}` needs a tolerance")
+  var implied_deviation: Length? = none
+  limits = match notation.parse_size(written, @unit) {
+    :toleranced(given) => given
+    :alone(figure) => {
+      deviation = @implied_deviation(line, name, figure.form)
+      implied_deviation = deviation
+      notation.plus_minus(figure.length, deviation)
+    }
+  }
+
   if limits.tolerance() == 0 { fail line.mistake("`{name}` has a tolerance of zero") }
 
   @dimensions[name] = Dimension {
     name,
     line: line.number,
     written: written.words().list().join(" "),
+    implied_deviation,
     limits,
     max_loss,
   }

@@ -49,3 +49,47 @@ test "mistakes in a size" {
   expect refusal("units mm\na: 2,5 ±0,1")
     == "2: only `max-loss` can follow a comma, and decimals take a point"
 }
+
+test "decimal places choose among the title block's tolerances" {
+  drawing = parse("""
+    units in
+    tolerance X ±.25
+    tolerance .XX ±.01
+    tolerance .XXX +/-.005
+    tolerance fraction ±1/64
+    a: 2
+    b: 2.50
+    c: 2.500
+    d: 2 1/2
+    e: 2.50 ±.1
+    """)
+  expect limits_of(drawing, "a") == "1.75 to 2.25"
+  expect limits_of(drawing, "b") == "2.49 to 2.51"
+  expect limits_of(drawing, "c") == "2.495 to 2.505"
+  expect limits_of(drawing, "d") == "2.484375 to 2.515625"
+  expect limits_of(drawing, "e") == "2.4 to 2.6"
+}
+
+test "without tolerances for decimals, a figure may vary by half of its last place" {
+  drawing = parse("units in\n{each("", "tolerance fraction ±1/64")}\na: 2.5\nb: 2.5000")
+  expect limits_of(drawing, "a") == "2.45 to 2.55"
+  expect limits_of(drawing, "b") == "2.49995 to 2.50005"
+}
+
+test "no other tolerance is guessed" {
+  needs = "`a` needs a tolerance beside it, or a line"
+  expect refusal("units in\na: 2") == "2: {needs} `tolerance X ±...`"
+  expect refusal("units in\na: 1/2") == "2: {needs} `tolerance fraction ±...`"
+  expect refusal("units in\ntolerance .XX ±.001\na: 2.5") == "3: {needs} `tolerance .X ±...`"
+}
+
+test "mistakes in the title block's tolerances" {
+  expect refusal("units in\ntolerance ±.01").starts_with("2: expected `tolerance .XX ±.01`")
+  expect refusal("units in\ntolerance .X {each(".1", "±.1 -0")}")
+    .starts_with("2: expected a tolerance")
+  expect refusal("units in\ntolerance .X ±.1\ntolerance X.X ±.2")
+    == "3: `X.X` already has a tolerance"
+  expect refusal("units in\na: 1.0\ntolerance .X ±.1")
+    == "3: this line has to come before the sizes"
+  expect refusal("units in\ntolerance .X ±0\na: 1.0") == "3: `a` has a tolerance of zero"
+}

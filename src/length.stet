@@ -42,13 +42,19 @@ pub fn Unit.figure(self, length: i128, places: Places) -> Text {
   "{sign}{whole}.{decimals.zero_pad(places)}"
 }
 
-// Writes two lengths that came from figures in this unit, with the fewest places that state both.
-pub fn Unit.span(self, low: i128, high: i128) -> Text {
+// The fewest places that state a length which came from figures in this unit.
+fn Unit.places_for(self, length: i128) -> Places {
   for places in 0..=max_places {
-    if @can_write(low, places) and @can_write(high, places) {
-      return "{@figure(low, places)} to {@figure(high, places)}"
-    }
+    if @can_write(length, places) { return places }
   }
 
-  panic("the lengths came from figures in this unit")
+  panic("the length came from figures in this unit")
+}
+
+pub fn Unit.shortest(self, length: i128) -> Text { @figure(length, @places_for(length)) }
+
+// Writes two lengths with the fewest places that state both.
+pub fn Unit.span(self, low: i128, high: i128) -> Text {
+  places = max(@places_for(low), @places_for(high))
+  "{@figure(low, places)} to {@figure(high, places)}"
 }

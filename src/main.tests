@@ -34,6 +34,16 @@ test "millimeters to inches, from standard input" with scenarios {
   })
 }
 
+test "an implied tolerance is shown" with scenarios {
+  with_tool(() => {
+    expect run_command("", input: "units in\nwidth: 2.50") == printed("""
+      Sizes, from inches to millimeters
+      Size   As drawn               Limits (in)     Limits (mm)      Lost  Allowed
+      width  2.50 (implied ±0.005)  2.495 to 2.505  63.38 to 63.62  5.52%      10%
+      """)
+  })
+}
+
 test "the option overrides the drawing's allowance, but not a size's own" with scenarios {
   with_tool(() => {
     input = "units in\nmax-loss 0%\na: 2.50 ±.01\nb: 2.50 ±.01, max-loss 2%"

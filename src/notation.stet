@@ -19,6 +19,7 @@ pub table Problem | message: Str {
   too_many_places | "a figure has to be exact in {max_written_places} decimal places"
   too_large       | "this size is too large"
   negative        | "the lower limit is below zero"
+  not_plus_minus  | "expected a tolerance such as ±.01 or +/-1/64"
   not_a_loss      | "expected a percentage from 0% to 99.99%, with at most two decimal places"
 }
 
@@ -37,6 +38,15 @@ pub fn parse_size(text: Str, unit: Unit) -> Written {
   limits = read_limits(edit input, first, unit)
   if input.skip_to_token() is not none { fail Problem.not_a_size }
   :toleranced(limits)
+}
+
+// Reads a title block's tolerance, such as ±.01.
+pub fn parse_plus_minus(text: Str, unit: Unit) -> Length {
+  var input = scan.new(text)
+  if not eat_plus_minus(edit input) { fail Problem.not_plus_minus }
+  figure = read_figure(edit input, unit)
+  if input.skip_to_token() is not none { fail Problem.not_plus_minus }
+  figure.length
 }
 
 // Reads what follows a size's first figure.

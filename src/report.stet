@@ -1,6 +1,7 @@
 // Lays out a converted drawing as plain tables.
 import unicode
 import ./conversion { Figures, Limits }
+import ./drawing { Dimension }
 import ./length { Unit }
 import ./sheet { Sheet }
 
@@ -16,7 +17,7 @@ fn sizes_section(converted: Sheet) -> Text {
   for size in converted.sizes {
     rows.push([
       size.drawn.name,
-      size.drawn.written,
+      as_drawn(size.drawn, from),
       limits_text(size.drawn.limits, from),
       figures_text(size.figures),
       percent(conversion.share_lost(size.drawn.limits, size.figures.limits)),
@@ -26,6 +27,11 @@ fn sizes_section(converted: Sheet) -> Text {
 
   "Sizes, from {from.plural} to {to.plural}\n"
     + unicode.format_table(rows, [:left, :left, :left, :left, :right, :right])
+}
+
+fn as_drawn(dimension: Dimension, unit: Unit) -> Text {
+  deviation = dimension.implied_deviation else return dimension.written
+  "{dimension.written} (implied ±{unit.shortest(deviation)})"
 }
 
 fn figures_text(figures: Figures) -> Text {

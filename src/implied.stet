@@ -1,0 +1,47 @@
+// The tolerance of a figure that has none written beside it.
+import ./length { Length, Unit }
+import ./notation { Form }
+
+// The title block's tolerances, each of which goes both above and below a figure.
+pub data Tolerances { stated: Map<Form, Length> = Map() }
+
+// Returns how far a figure that's written in this form may vary each way, if anything says.
+pub fn Tolerances.deviation(self, form: Form, unit: Unit) -> Length? {
+  if @stated.get(form) is some(deviation) { return deviation }
+
+  // Once a title block goes by decimal places, one that it leaves out is likely an oversight, and a
+  // guess could be looser than the designer meant.
+  if @stated.any((listed, _) => listed is :decimal(_)) { return none }
+
+  match form {
+    :decimal(0) | :fraction => none
+    :decimal(places) => unit.step(places) / 2
+  }
+}
+
+// Reads a title block's name for a form: X, .X, .XX and so on, or `fraction`.
+pub fn parse_form(word: Str) -> Form? {
+  if word is "fraction" | "fractions" { return :fraction }
+  pattern = word.upper_ascii()
+  (whole, after_point) = pattern.cut('.')
+  decimals = after_point else ""
+  if whole.size + decimals.size == 0 { return none }
+  if not "{whole}{decimals}".bytes.all(letter => letter == 'X') { return none }
+  :decimal(try length.Places.of(decimals.size))
+}
+
+pub fn form_name(form: Form) -> Text {
+  match form {
+    :fraction => "fraction"
+    :decimal(0) => "X"
+    :decimal(places) => ".{"X".repeat(places)}"
+  }
+}
+
+test "the names of forms" {
+  expect parse_form(each("X", "x.", "XX")) == :decimal(0)
+  expect parse_form(each(".XX", "X.XX", ".xx")) == :decimal(2)
+  expect parse_form(each("", ".", ".00", ".X.X", "angle")) is none
+}
+
+test "a form's name reads back" (form: Form) { expect parse_form(form_name(form)) == form }
