@@ -1,4 +1,4 @@
-// Reads a drawing: its title block, and then its sizes.
+// Reads a drawing: its title block, and then its sizes and fits.
 import ./conversion { Limits, Loss }
 import ./implied { Tolerances }
 import ./length { Length, Unit }
@@ -14,17 +14,22 @@ pub data Dimension {
   max_loss: Loss?,  // This overrides any other allowance.
 }
 
+// The names of two of the drawing's sizes.
+pub data Pair { shaft: Text, hole: Text }
+
 pub data Drawing {
   unit: Unit,
   max_loss: Loss? = none,
   tolerances: Tolerances = Tolerances {},
   dimensions: Map<Text, Dimension> = Map(),
+  pairs: List<Pair> = [],
 }
 
 table Keyword | text: Str {
   units       | "units"
   max_loss    | "max-loss"
   tolerance   | "tolerance"
+  fit         | "fit"
 }
 
 fn keyword_of(word: Str) -> Keyword? { Keyword.all.first_where(keyword => keyword.text == word) }
@@ -59,6 +64,7 @@ fn Drawing.add(edit self, line: Line) {
     :units => fail line.mistake("a drawing has only one `units` line")
     :max_loss => @set_max_loss(line, rest)
     :tolerance => @add_tolerance(line, rest)
+    :fit => @add_pair(line, rest)
   }
 }
 
@@ -133,4 +139,20 @@ fn parse_own_loss(line: Line, clause: Str) -> Loss {
   }
 
   notation.parse_loss(percent)
+}
+
+fn Drawing.add_pair(edit self, line: Line, text: Str) {
+  names = text.split_text(" in ").map(name => name.trim())
+  [shaft, hole] = names else fail line.mistake("expected `fit SHAFT in HOLE`, with just one `in`")
+  for name in names {
+    if not @dimensions.has(name) {
+      fail line.mistake("no size above this line is named `{name}`")
+    }
+  }
+
+  if shaft == hole {
+    fail line.mistake("`{shaft}` can't be both the shaft and the hole")
+  }
+
+  @pairs.push(Pair { shaft, hole })
 }

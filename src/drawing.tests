@@ -93,3 +93,14 @@ test "mistakes in the title block's tolerances" {
     == "3: this line has to come before the sizes"
   expect refusal("units in\ntolerance .X ±0\na: 1.0") == "3: `a` has a tolerance of zero"
 }
+
+test "a fit pairs two sizes that are above it" {
+  sizes = "units in\nmain bore: .5 ±.01\ndowel pin: .4 ±.01"
+  expect parse("{sizes}\nfit dowel pin in main bore").pairs
+    == [Pair { shaft: "dowel pin", hole: "main bore" }]
+  expect refusal("{sizes}\nfit pin in main bore") == "4: no size above this line is named `pin`"
+  expect refusal("{sizes}\nfit main bore in main bore")
+    == "4: `main bore` can't be both the shaft and the hole"
+  expect refusal("{sizes}\nfit {each("", "dowel pin", "a in b in c")}")
+    == "4: expected `fit SHAFT in HOLE`, with just one `in`"
+}

@@ -57,6 +57,32 @@ test "the option overrides the drawing's allowance, but not a size's own" with s
   })
 }
 
+test "clearances before and after converting" with scenarios {
+  with_tool(() => {
+    input = """
+      units in
+      bore: .5000/.5010
+      running: .4990/.4999
+      snug: .4990/.5005
+      barely: .49000/.50001
+      pressed: .5012/.5018
+      fit running in bore
+      fit snug in bore
+      fit barely in bore
+      fit pressed in bore
+      """
+    expect run_command("", input: input).stdout.cut_text("\n\n").1 == """
+      Clearances, which are negative where the parts interfere
+      Shaft    Hole  As drawn (in)        Converted (mm)    Fit
+      running  bore  0.0001 to 0.0020     0.003 to 0.050    clearance
+      snug     bore  -0.0005 to 0.0020    -0.012 to 0.050   transition
+      barely   bore  -0.00001 to 0.01100  0.000 to 0.275    clearance (drawn as transition)
+      pressed  bore  -0.0018 to -0.0002   -0.045 to -0.006  interference
+
+      """
+  })
+}
+
 test "a mistake names its line, and nothing else is printed" with scenarios {
   with_tool(() => {
     write_file("bad", "{plate}gap: .01 ±.02")

@@ -3,9 +3,13 @@ import unicode
 import ./conversion { Figures, Limits }
 import ./drawing { Dimension }
 import ./length { Unit }
-import ./sheet { Sheet }
+import ./sheet { Fit, Sheet }
 
-pub fn text(converted: Sheet) -> Text { sizes_section(converted) }
+pub fn text(converted: Sheet) -> Text {
+  var sections: List<Text> = [sizes_section(converted)]
+  if not converted.fits.is_empty() { sections.push(fits_section(converted)) }
+  sections.join("\n")
+}
 
 fn sizes_section(converted: Sheet) -> Text {
   from = converted.drawn_in
@@ -14,7 +18,7 @@ fn sizes_section(converted: Sheet) -> Text {
     ["Size", "As drawn", "Limits ({from.symbol})", "Limits ({to.symbol})", "Lost", "Allowed"],
   ]
 
-  for size in converted.sizes {
+  for _, size in converted.sizes {
     rows.push([
       size.drawn.name,
       as_drawn(size.drawn, from),
@@ -27,6 +31,33 @@ fn sizes_section(converted: Sheet) -> Text {
 
   "Sizes, from {from.plural} to {to.plural}\n"
     + unicode.format_table(rows, [:left, :left, :left, :left, :right, :right])
+}
+
+fn fits_section(converted: Sheet) -> Text {
+  from = converted.drawn_in
+  to = from.other()
+  var rows: List<List<Text>> = [
+    ["Shaft", "Hole", "As drawn ({from.symbol})", "Converted ({to.symbol})", "Fit"],
+  ]
+
+  for mating in converted.fits {
+    rows.push([
+      mating.pair.shaft,
+      mating.pair.hole,
+      from.span(mating.drawn.least, mating.drawn.most),
+      to.span(mating.converted.least, mating.converted.most),
+      kind_text(mating),
+    ])
+  }
+
+  "Clearances, which are negative where the parts interfere\n" + unicode.format_table(rows, [])
+}
+
+// A transition fit that only just overlaps can narrow to one of the other kinds.
+fn kind_text(mating: Fit) -> Text {
+  before = mating.drawn.kind()
+  after = mating.converted.kind()
+  if before == after { after.name } else { "{after.name} (drawn as {before.name})" }
 }
 
 fn as_drawn(dimension: Dimension, unit: Unit) -> Text {

@@ -1,6 +1,7 @@
 // A drawing with each of its sizes converted to the other system.
 import ./conversion { Figures, Loss }
-import ./drawing { Dimension, Drawing }
+import ./drawing { Dimension, Drawing, Pair }
+import ./fit { Clearance }
 import ./length { Unit }
 import ./lines { Mistake }
 
@@ -14,17 +15,31 @@ pub type Converted {
   // A report can only be given converted limits that lie inside the drawn ones.
   claim @drawn.limits.low <= @figures.limits.low and @figures.limits.high <= @drawn.limits.high
 
-pub data Sheet { drawn_in: Unit, sizes: List<Converted> }
+pub type Fit {
+  pub readonly pair: Pair,
+  pub readonly drawn: Clearance,
+  pub readonly converted: Clearance,
+}
+  // Converting never makes a fit tighter or looser than the drawing allowed.
+  claim @drawn.least <= @converted.least <= @converted.most <= @drawn.most
+
+pub data Sheet { drawn_in: Unit, sizes: Map<Text, Converted>, fits: List<Fit> }
 
 // `requested` replaces the drawing's allowance, but not one that a size has for itself.
 pub fn convert(source: Drawing, requested: Loss?) -> Sheet {
   general = requested else source.max_loss else usual_loss
-  var sizes = List<Converted>()
-  for _, dimension in source.dimensions {
-    sizes.push(convert_size(dimension, source.unit.other(), dimension.max_loss else general))
+  var sizes = Map<Text, Converted>()
+  for name, dimension in source.dimensions {
+    sizes[name] = convert_size(dimension, source.unit.other(), dimension.max_loss else general)
   }
 
-  Sheet { drawn_in: source.unit, sizes }
+  fits = source.pairs.map(pair => {
+    hole = sizes.get(pair.hole) else panic("a pair names the drawing's sizes")
+    shaft = sizes.get(pair.shaft) else panic("a pair names the drawing's sizes")
+    mate(hole, shaft)
+  })
+
+  Sheet { drawn_in: source.unit, sizes, fits }
 }
 
 fn convert_size(drawn: Dimension, unit: Unit, allowed: Loss) -> Converted {
@@ -35,4 +50,19 @@ fn convert_size(drawn: Dimension, unit: Unit, allowed: Loss) -> Converted {
   }
 
   Converted { drawn, allowed, figures }
+}
+
+fn mate(hole: Converted, shaft: Converted) -> Fit {
+  claim result.drawn == fit.clearance(hole.drawn.limits, shaft.drawn.limits)
+  claim result.converted == fit.clearance(hole.figures.limits, shaft.figures.limits)
+
+  // Parts that always went together freely still do, and parts that always gripped still grip.
+  claim if hole.drawn.limits.low > shaft.drawn.limits.high { result.converted.least > 0 }
+  claim if hole.drawn.limits.high < shaft.drawn.limits.low { result.converted.most < 0 }
+
+  Fit {
+    pair: Pair { shaft: shaft.drawn.name, hole: hole.drawn.name },
+    drawn: fit.clearance(hole.drawn.limits, shaft.drawn.limits),
+    converted: fit.clearance(hole.figures.limits, shaft.figures.limits),
+  }
 }

@@ -1,0 +1,35 @@
+// The room between a hole and the shaft that goes in it.
+import ./conversion { Limits }
+import ./length { Length }
+
+// The hole's size less the shaft's, at the tightest and the loosest. Below zero, they interfere.
+pub data Clearance { least: i128, most: i128 }
+
+pub type Kind = clearance | transition | interference
+
+pub fn clearance(hole: Limits, shaft: Limits) -> Clearance {
+  // It covers every pair of good parts, and some pair reaches each end.
+  claim every bore: Length, pin: Length {
+    if hole.low <= bore <= hole.high and shaft.low <= pin <= shaft.high {
+      result.least <= bore - pin <= result.most
+    }
+  }
+
+  claim result.least == hole.low - shaft.high and result.most == hole.high - shaft.low
+
+  Clearance { least: hole.low - shaft.high, most: hole.high - shaft.low }
+}
+
+// As in ISO 286, parts that just touch at one extreme don't make a fit transitional.
+pub fn Clearance.kind(self) -> Kind {
+  if @least >= 0 { :clearance } else if @most <= 0 { :interference } else { :transition }
+}
+
+test "the kinds of fit" {
+  hole = Limits { low: 100, high: 110 }
+  expect clearance(hole, Limits { low: 90, high: 95 }) == Clearance { least: 5, most: 20 }
+  expect clearance(hole, Limits { low: 90, high: 100 }).kind() == :clearance
+  expect clearance(hole, Limits { low: 90, high: 101 }).kind() == :transition
+  expect clearance(hole, Limits { low: 109, high: 120 }).kind() == :transition
+  expect clearance(hole, Limits { low: 110, high: 120 }).kind() == :interference
+}
