@@ -109,6 +109,13 @@ fn read_figure(edit input: Scanner, unit: Unit) -> Figure {
   figure
 }
 
+// Finds the unit to parse a size in. Parsing then checks that each of its figures agrees.
+pub fn unit_named_in(size: Str) -> Unit? {
+  if size.contains("mm") { return :millimeter }
+  if size.contains("in") or size.contains("\"") { return :inch }
+  none
+}
+
 fn eat_unit(edit input: Scanner) -> Unit? {
   if input.eat_token("mm") { return :millimeter }
   if input.eat_token("in") or input.eat_token("\"") { return :inch }

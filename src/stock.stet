@@ -1,0 +1,50 @@
+// Reads a stock list, and finds the items that fall within a size's limits.
+import ./conversion { Limits }
+import ./length { Length }
+import ./lines { Line }
+import ./notation
+
+// Decimal places imply nothing about a supplier's tolerance. So an item that's listed without one
+// is nominal, and both of its limits are its one figure.
+pub data Item { name: Text, written: Text, limits: Limits, is_nominal: Bool }
+
+pub fn parse(file: Str) -> List<Item> {
+  lines.entries(file).map(line => {
+    parse_item(line) catch notation.Problem(problem) { fail line.mistake(problem.message) }
+  })
+}
+
+fn parse_item(line: Line) -> Item {
+  (before, after) = line.text.cut_last(':')
+  name = before.trim()
+  size = after else fail line.mistake("expected an item, as in `ground rod: 12 +0 -0.011 mm`")
+  if name.is_empty() { fail line.mistake("an item needs a name before its colon") }
+  unit = notation.unit_named_in(size) else fail line.mistake("`{name}` needs a unit, `in` or `mm`")
+
+  written = size.words().list().join(" ")
+  match notation.parse_size(size, unit) {
+    :toleranced(limits) => Item { name, written, limits, is_nominal: false }
+    :alone(figure) => {
+      Item {
+        name,
+        written,
+        limits: Limits { low: figure.length, high: figure.length },
+        is_nominal: true,
+      }
+    }
+  }
+}
+
+pub fn within(items: [Item], limits: Limits) -> List<Item> {
+  claim result
+    == items.filter(item => limits.low <= item.limits.low and item.limits.high <= limits.high)
+
+  // However a piece of the listed stock comes out, it makes a good part.
+  claim every item in result {
+    every piece: Length {
+      if item.limits.low <= piece <= item.limits.high { limits.low <= piece <= limits.high }
+    }
+  }
+
+  items.filter(item => limits.contains(item.limits))
+}

@@ -1,0 +1,37 @@
+import ./length { Unit }
+
+fn names_within(size: Str, list: Str) -> List<Text> {
+  :toleranced(limits) = notation.parse_size(size, :inch) else panic("the test gives a tolerance")
+  within(parse(list), limits).map(item => item.name)
+}
+
+fn refusal(file: Str) -> Text {
+  _ = parse(file) catch mistake { return "{mistake.line}: {mistake.message}" }
+  "accepted"
+}
+
+test "a list can mix units, and stock that's right on a limit is within it" {
+  list = "a: 12.7 mm\nb: 12.699 mm\n#3: 1/2\"\nd: .502 in\ne: 12.7508 mm\nf: 12.7509 mm"
+  expect names_within(".500 to .502", list) == ["a", "#3", "d", "e"]
+}
+
+test "all of an item's own tolerance has to be within the limits" {
+  list = "ground: 12 +0 -0.011 mm\ndrawn: 12 mm +0 -0.11\nover: 12 +0.1 -0 mm"
+  expect names_within(".470 to .474", list) == ["ground"]
+}
+
+test "decimal places imply no tolerance for stock" {
+  [item] = parse("// Sheet\ngauge 16: 1.5 mm") else panic("there's one item")
+  expect item.is_nominal and item.limits.tolerance() == 0
+  expect item.limits.low == Unit.millimeter.step(1) * 15
+}
+
+test "an empty list matches nothing" { expect names_within("0 to 9", "").is_empty() }
+
+test "mistakes in a list" {
+  expect refusal("a: 1 in\nrod 12 mm").starts_with("2: expected an item")
+  expect refusal(": 12 mm") == "1: an item needs a name before its colon"
+  expect refusal("12 mm pin: 12") == "1: `12 mm pin` needs a unit, `in` or `mm`"
+  expect refusal("rod: 1 in ±0.1 mm") == "1: this figure isn't in the same unit as the rest"
+  expect refusal("rod: 1 min").starts_with("1: expected a size")
+}
