@@ -1,4 +1,4 @@
-// drawing-limits [DRAWING] [--max-loss PERCENT]
+// drawing-limits [DRAWING] [--stock FILE] [--max-loss PERCENT]
 //
 // Converts a drawing's toleranced sizes between inches and millimeters.
 import cli
@@ -10,14 +10,18 @@ import ./lines { Mistake }
 import ./notation
 import ./report
 import ./sheet
+import ./stock { Item }
 
 // Converts a drawing's toleranced sizes from inches to millimeters, or back.
 data Options {
   drawing: cli.File?,  // the drawing, or standard input if there's none
+  stock: cli.File?,    // a list of stock to match against each size
   max_loss: Percent?,  // how much of a tolerance may be given up (the drawing's figure, or 10%)
 }
 
-Options is cli.Cli { drawing as "DRAWING", max_loss as "--max-loss PERCENT" }
+Options is cli.Cli {
+  drawing as "DRAWING", stock as "--stock FILE", max_loss as "--max-loss PERCENT"
+}
 
 type Percent { loss: Loss }
 
@@ -47,13 +51,19 @@ fn located(mistake: Mistake, file: cli.File?) -> Failure {
   :mistake("{name_of(file)}:{mistake.line}: {mistake.message}")
 }
 
+fn read_stock(file: cli.File) -> List<Item> {
+  source = read_text(file)
+  stock.parse(source) catch mistake { fail located(mistake, file) }
+}
+
 fn run(options: Options) {
   source = read_text(options.drawing)
   converted = sheet.convert(drawing.parse(source), options.max_loss?.loss) catch mistake {
     fail located(mistake, options.drawing)
   }
 
-  io.with_stdout(print => print(report.text(converted))) catch e {
+  stock_list = options.stock.map(file => read_stock(file))
+  io.with_stdout(print => print(report.text(converted, stock_list))) catch e {
     fail Failure.write_failed("the output is incomplete: {e.text()}")
   }
 }

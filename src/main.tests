@@ -83,6 +83,40 @@ test "clearances before and after converting" with scenarios {
   })
 }
 
+test "stock is listed for each size, with any cautions" with scenarios {
+  with_tool(() => {
+    write_file(
+      "stock",
+      """
+        ground flat: 63.5 ±0.05 mm
+        rolled flat: 63.5 ±0.5 mm
+        bar: 2 1/2 in
+        offcut: 2.500 to 2.510 in
+        scrap: 63.752 mm
+        """,
+    )
+    expect run_command("plate --stock stock").stdout.cut_text("\n\n").1 == """
+      Stock within the drawn limits
+      Size   Stock        Listed as          Note
+      width  ground flat  63.5 ±0.05 mm
+      width  bar          2 1/2 in           no tolerance listed
+      width  offcut       2.500 to 2.510 in  outside the converted limits
+      width  scrap        63.752 mm          outside the converted limits; no tolerance listed
+      slot   (none)
+
+      """
+  })
+}
+
+test "a mistake in the stock list names that file" with scenarios {
+  with_tool(() => {
+    write_file("stock", "bar: 12 mm\nrod: 12")
+    expect run_command("plate --stock stock")
+      == refused(1, "stock:2: `rod` needs a unit, `in` or `mm`")
+    expect run_command("plate --stock x") == refused(2, "\"x\": no such file or folder")
+  })
+}
+
 test "a mistake names its line, and nothing else is printed" with scenarios {
   with_tool(() => {
     write_file("bad", "{plate}gap: .01 ±.02")

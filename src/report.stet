@@ -3,11 +3,13 @@ import unicode
 import ./conversion { Figures, Limits }
 import ./drawing { Dimension }
 import ./length { Unit }
-import ./sheet { Fit, Sheet }
+import ./sheet { Converted, Fit, Sheet }
+import ./stock { Item }
 
-pub fn text(converted: Sheet) -> Text {
+pub fn text(converted: Sheet, stock_list: List<Item>?) -> Text {
   var sections: List<Text> = [sizes_section(converted)]
   if not converted.fits.is_empty() { sections.push(fits_section(converted)) }
+  if stock_list is some(items) { sections.push(stock_section(converted, items)) }
   sections.join("\n")
 }
 
@@ -58,6 +60,27 @@ fn kind_text(mating: Fit) -> Text {
   before = mating.drawn.kind()
   after = mating.converted.kind()
   if before == after { after.name } else { "{after.name} (drawn as {before.name})" }
+}
+
+fn stock_section(converted: Sheet, items: [Item]) -> Text {
+  var rows: List<List<Text>> = [["Size", "Stock", "Listed as", "Note"]]
+  for name, size in converted.sizes {
+    matches = stock.within(items, size.drawn.limits)
+    if matches.is_empty() { rows.push([name, "(none)"]) }
+    for item in matches {
+      rows.push([name, item.name, item.written, cautions(item, size)])
+    }
+  }
+
+  "Stock within the drawn limits\n" + unicode.format_table(rows, [])
+}
+
+fn cautions(item: Item, size: Converted) -> Text {
+  var notes = List<Text>()
+  if not size.figures.limits.contains(item.limits) { notes.push("outside the converted limits") }
+
+  if item.is_nominal { notes.push("no tolerance listed") }
+  notes.join("; ")
 }
 
 fn as_drawn(dimension: Dimension, unit: Unit) -> Text {
