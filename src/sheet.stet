@@ -15,6 +15,10 @@ pub type Converted {
   // A report can only be given converted limits that lie inside the drawn ones.
   claim @drawn.limits.low <= @figures.limits.low and @figures.limits.high <= @drawn.limits.high
 
+  // And they keep as much of the tolerance as the report says that they must.
+  claim (@figures.limits.high - @figures.limits.low) * 10_000
+    >= (@drawn.limits.high - @drawn.limits.low) * (10_000 - @allowed)
+
 pub type Fit {
   pub readonly pair: Pair,
   pub readonly drawn: Clearance,
@@ -27,6 +31,16 @@ pub data Sheet { drawn_in: Unit, sizes: Map<Text, Converted>, fits: List<Fit> }
 
 // `requested` replaces the drawing's allowance, but not one that a size has for itself.
 pub fn convert(source: Drawing, requested: Loss?) -> Sheet {
+  // Every size is converted to the other unit, under its own allowance if it has one.
+  claim if succeeds {
+    every name, dimension in source.dimensions {
+      result.sizes.get(name) is some(size)
+        and size.drawn == dimension
+        and size.figures.unit != source.unit
+        and size.allowed == (dimension.max_loss else requested else source.max_loss else 1000)
+    }
+  }
+
   general = requested else source.max_loss else usual_loss
   var sizes = Map<Text, Converted>()
   for name, dimension in source.dimensions {
