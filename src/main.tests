@@ -147,3 +147,46 @@ test "a reader that goes away ends the tool with 141" with scenarios {
     expect process.wait_for_exit(1m) == 141
   })
 }
+
+const sample_drawing: [u8] = embed "../samples/bracket.txt"
+const sample_stock: [u8] = embed "../samples/stock.txt"
+
+test "the samples give the report that's in the README" with scenarios {
+  with_tool(() => {
+    write_file("bracket", sample_drawing)
+    write_file("stock", sample_stock)
+    expect run_command("bracket --stock stock") == printed("""
+      Sizes, from inches to millimeters
+      Size       As drawn                 Limits (in)           Limits (mm)        Lost  Allowed
+      width      2.50 (implied ±0.01)     2.49 to 2.51          63.25 to 63.75    1.58%      10%
+      thickness  1/4 (implied ±0.015625)  0.234375 to 0.265625  5.96 to 6.74      1.74%      10%
+      slot       .375 +.004 -0            0.375 to 0.379        9.525 to 9.626     0.6%      10%
+      bore       .5000/.5010              0.500 to 0.501        12.700 to 12.725  1.58%       2%
+      pin        .4985 to .4995           0.4985 to 0.4995      12.662 to 12.687  1.58%      10%
+
+      Clearances, which are negative where the parts interfere
+      Shaft  Hole  As drawn (in)     Converted (mm)  Fit
+      pin    bore  0.0005 to 0.0025  0.013 to 0.063  clearance
+
+      Stock within the drawn limits
+      Size       Stock                 Listed as        Note
+      width      (none)
+      thickness  6.35 mm ground plate  6.35 ±0.05 mm
+      slot       9.6 mm end mill       9.6 mm           no tolerance listed
+      bore       (none)
+      pin        undersize dowel       .4990 ±.0002 in
+      """)
+  })
+}
+
+test "a drawing with any one byte changed is reported or refused, without a panic" {
+  var damaged = copy sample_drawing
+  damaged[each(0..sample_drawing.size)] = each('0', '9', '.', '/', '-', ':', ',', ' ', '\n')
+  source = damaged.utf8_lossy()
+  converted = sheet.convert(drawing.parse(source), none) catch mistake {
+    expect 1 <= mistake.line <= source.lines().size
+    return
+  }
+
+  expect report.text(converted, stock.parse(sample_stock.utf8_lossy())).starts_with("Sizes")
+}
