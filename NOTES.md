@@ -12,3 +12,15 @@
 4. The converted figures have no more decimal places than that takes.
 5. Stock is listed for a size exactly when all of it falls within the limits.
 6. A figure is read and printed exactly. If a line can't be read exactly, I'm told which, and get no report.
+
+## Other rules
+- A written figure has to be exact in 12 decimal places, so 1/4096 is read and 1/3 is refused. No length may be over a billion inches. These bounds keep the arithmetic exact.
+- A drawing's size is refused if its tolerance is zero or its lower limit is below zero. `max-loss` runs from 0% to 99.99%.
+- Notation that could mean two things is refused: `.500-.502`, one deviation by itself, `1 / 2`, `3/2`, and any fraction in millimeters. MAX, MIN, angles and ISO classes such as H7 aren't read.
+- A size may begin with Ø, and a figure may end with its unit, which has to be the drawing's.
+- Both converted limits have the same number of places, and are the widest that have that many.
+- The share that's lost is rounded up to 0.01%. Nothing else in the report is rounded for display.
+- As in ISO 286, a fit whose least clearance is exactly zero is a clearance fit, and one whose most is exactly zero is an interference fit.
+- Names are case-sensitive, and a drawing's can't repeat or be one of its keywords. A fit can't use a name that has the word `in` inside it.
+- Stock that's exactly on a limit is within it. Matches are in the list's order.
+- Only the first mistake is reported.
