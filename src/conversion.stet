@@ -1,5 +1,5 @@
 // Chooses the figures that state a size's limits in another unit.
-import ./length { Length, Places, Unit, max_places }
+import ./length { Length, Places, Unit, is_exact, max_places }
 
 // The smallest and the largest that a part may be.
 pub data Limits { low: Length, high: Length } where low <= high
@@ -24,8 +24,8 @@ spec fn is_acceptable(low: Int, high: Int, drawn: Limits, allowed: Loss) -> Bool
 // Whether any two figures with this many places would do, however they were chosen.
 spec fn has_acceptable(drawn: Limits, unit: Unit, places: Places, allowed: Loss) -> Bool {
   any low: Length, high: Length {
-    unit.can_write(low, places)
-      and unit.can_write(high, places)
+    is_exact(low, unit, places)
+      and is_exact(high, unit, places)
       and is_acceptable(low, high, drawn, allowed)
   }
 }

@@ -21,15 +21,36 @@ pub table Unit.other(self) -> Unit {
   :millimeter => :inch
 }
 
+// The length of one whole unit. Claims measure by this, and not by the table that the code uses.
+pub spec fn ticks_in(unit: Unit) -> Int {
+  millimeter = 10.power(19)
+  match unit {
+    :inch => millimeter * 254 / 10
+    :millimeter => millimeter
+  }
+}
+
+// Whether moving the decimal point this many places leaves a whole number of units.
+pub spec fn is_exact(length: Int, unit: Unit, places: Places) -> Bool {
+  opaque
+  length * 10.power(places) % ticks_in(unit) == 0
+}
+
 // The length of a 1 in the last place of a figure that has this many places.
 pub fn Unit.step(self, places: Places) -> Length {
   claim 0 < result <= 254_000_000_000_000_000_000
+  claim result * 10.power(places) == ticks_in(self)
+  claim every length: Length { is_exact(length, self, places) == (length % result == 0) }
 
   i128(@finest_step) * 10.pow(max_places - places)
 }
 
 // Whether a figure with this many places can state the length with no rounding.
-pub fn Unit.can_write(self, length: i128, places: Places) -> Bool { length % @step(places) == 0 }
+pub fn Unit.can_write(self, length: i128, places: Places) -> Bool {
+  claim result == is_exact(length, self, places)
+
+  length % @step(places) == 0
+}
 
 // Writes a length, or a negative difference of two, with exactly this many places.
 pub fn Unit.figure(self, length: i128, places: Places) -> Text {
