@@ -30,6 +30,22 @@ spec fn has_acceptable(drawn: Limits, unit: Unit, places: Places, allowed: Loss)
   }
 }
 
+// Whether no figures with fewer places would do.
+pub spec fn is_shortest(figures: Figures, drawn: Limits, allowed: Loss) -> Bool {
+  every places: Places {
+    if has_acceptable(drawn, figures.unit, places, allowed) { figures.places <= places }
+  }
+}
+
+// Whether no figure with as many places lies between these and the drawn limits.
+pub spec fn is_widest(figures: Figures, drawn: Limits) -> Bool {
+  every other: Length {
+    if is_exact(other, figures.unit, figures.places) and drawn.low <= other <= drawn.high {
+      figures.limits.low <= other <= figures.limits.high
+    }
+  }
+}
+
 // Returns the widest limits inside the drawn ones that are multiples of `step`, if there are any.
 fn round_inward(drawn: Limits, step: Length) -> Limits? {
   require step > 0
@@ -74,6 +90,8 @@ pub fn convert(drawn: Limits, unit: Unit, allowed: Loss) -> Figures? {
       result is some(figures) and figures.places <= places
     }
   }
+
+  claim if result is some(figures) { is_widest(figures, drawn) }
 
   // If any loss is allowed, it converts every tolerance of 10^-12 mm or more.
   claim if allowed > 0 and drawn.high - drawn.low >= 10_000_000 { result is not none }

@@ -1,5 +1,5 @@
 // A drawing with each of its sizes converted to the other system.
-import ./conversion { Figures, Loss }
+import ./conversion { Figures, Loss, is_shortest, is_widest }
 import ./drawing { Dimension, Drawing, Pair }
 import ./fit { Clearance }
 import ./length { Unit }
@@ -18,6 +18,10 @@ pub type Converted {
   // And they keep as much of the tolerance as the report says that they must.
   claim (@figures.limits.high - @figures.limits.low) * 10_000
     >= (@drawn.limits.high - @drawn.limits.low) * (10_000 - @allowed)
+
+  // They have no more places than that takes, and give up no more than those places force them to.
+  claim is_shortest(@figures, @drawn.limits, @allowed)
+  claim is_widest(@figures, @drawn.limits)
 
 pub type Fit {
   pub readonly pair: Pair,
