@@ -17,13 +17,22 @@ pub data Dimension {
 // The names of two of the drawing's sizes.
 pub data Pair { shaft: Text, hole: Text }
 
-pub data Drawing {
-  unit: Unit,
-  max_loss: Loss? = none,
+pub type Drawing {
+  pub readonly unit: Unit,
+  pub readonly max_loss: Loss? = none,
   tolerances: Tolerances = Tolerances {},
-  dimensions: Map<Text, Dimension> = Map(),
-  pairs: List<Pair> = [],
+  pub readonly dimensions: Map<Text, Dimension> = Map(),
+  pub readonly pairs: List<Pair> = [],
 }
+  // Each size is kept under its own name, and has some tolerance.
+  claim every name, dimension in @dimensions {
+    dimension.name == name and dimension.limits.low < dimension.limits.high
+  }
+
+  // A fit is between two different sizes of this drawing.
+  claim every pair in @pairs {
+    @dimensions.has(pair.shaft) and @dimensions.has(pair.hole) and pair.shaft != pair.hole
+  }
 
 table Keyword | text: Str {
   units       | "units"

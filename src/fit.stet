@@ -25,6 +25,23 @@ pub fn Clearance.kind(self) -> Kind {
   if @least >= 0 { :clearance } else if @most <= 0 { :interference } else { :transition }
 }
 
+// The kind of fit, going by what can happen when any good hole meets any good shaft.
+pub spec fn kind_of_parts(hole: Limits, shaft: Limits) -> Kind {
+  can_grip = any bore: Length, pin: Length {
+    hole.low <= bore <= hole.high and shaft.low <= pin <= shaft.high and pin > bore
+  }
+
+  can_slide = any bore: Length, pin: Length {
+    hole.low <= bore <= hole.high and shaft.low <= pin <= shaft.high and pin < bore
+  }
+
+  if not can_grip { :clearance } else if can_slide { :transition } else { :interference }
+}
+
+pub proof fn kind_describes_the_parts(hole: Limits, shaft: Limits) {
+  claim clearance(hole, shaft).kind() == kind_of_parts(hole, shaft)
+}
+
 test "the kinds of fit" {
   hole = Limits { low: 100, high: 110 }
   expect clearance(hole, Limits { low: 90, high: 95 }) == Clearance { least: 5, most: 20 }

@@ -33,6 +33,11 @@ pub type Fit {
 
 pub data Sheet { drawn_in: Unit, sizes: Map<Text, Converted>, fits: List<Fit> }
 
+spec fn keeps_its_fit(hole: Converted, shaft: Converted) -> Bool {
+  drawn = fit.kind_of_parts(hole.drawn.limits, shaft.drawn.limits)
+  drawn == :transition or fit.kind_of_parts(hole.figures.limits, shaft.figures.limits) == drawn
+}
+
 // `requested` replaces the drawing's allowance, but not one that a size has for itself.
 pub fn convert(source: Drawing, requested: Loss?) -> Sheet {
   // Every size is converted to the other unit, under its own allowance if it has one.
@@ -42,6 +47,30 @@ pub fn convert(source: Drawing, requested: Loss?) -> Sheet {
         and size.drawn == dimension
         and size.figures.unit != source.unit
         and size.allowed == (dimension.max_loss else requested else source.max_loss else 1000)
+    }
+  }
+
+  claim if succeeds {
+    result.drawn_in == source.unit and result.sizes.keys() == source.dimensions.keys()
+  }
+
+  // Every fit is kept, in order, and is worked out from the hole and the shaft that it names.
+  claim if succeeds {
+    result.fits.size == source.pairs.size and every at, pair in source.pairs {
+      result.fits[at].pair == pair
+        and result.sizes.get(pair.hole) is some(hole)
+        and result.sizes.get(pair.shaft) is some(shaft)
+        and result.fits[at].drawn == fit.clearance(hole.drawn.limits, shaft.drawn.limits)
+        and result.fits[at].converted == fit.clearance(hole.figures.limits, shaft.figures.limits)
+    }
+  }
+
+  // Whichever parts the shop makes, a clearance fit never grips and a press fit is never loose.
+  claim if succeeds {
+    every pair in source.pairs {
+      result.sizes.get(pair.hole) is some(hole)
+        and result.sizes.get(pair.shaft) is some(shaft)
+        and keeps_its_fit(hole, shaft)
     }
   }
 
