@@ -96,6 +96,9 @@ pub fn convert(drawn: Limits, unit: Unit, allowed: Loss) -> Figures? {
   // If any loss is allowed, it converts every tolerance of 10^-12 mm or more.
   claim if allowed > 0 and drawn.high - drawn.low >= 10_000_000 { result is not none }
 
+  // Even with no loss allowed, it converts limits that have exact figures.
+  claim if is_exact(drawn.low, unit, 18) and is_exact(drawn.high, unit, 18) { result is not none }
+
   // The shop can't make a part that the drawing rejects, and is always left some tolerance.
   claim if result is some(figures) {
     every part: Length {

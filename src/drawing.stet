@@ -1,9 +1,9 @@
 // Reads a drawing: its title block, and then its sizes and fits.
 import ./conversion { Limits, Loss }
 import ./implied { Tolerances }
-import ./length { Length, Unit }
+import ./length { Length, Unit, is_exact }
 import ./lines { Line, Mistake }
-import ./notation { Form }
+import ./notation { Form, is_writable }
 
 pub data Dimension {
   name: Text,
@@ -24,15 +24,23 @@ pub type Drawing {
   pub readonly dimensions: Map<Text, Dimension> = Map(),
   pub readonly pairs: List<Pair> = [],
 }
-  // Each size is kept under its own name, and has some tolerance.
-  claim every name, dimension in @dimensions {
-    dimension.name == name and dimension.limits.low < dimension.limits.high
-  }
+  claim every name, dimension in @dimensions { dimension.name == name }
+
+  // No size is too fine to convert.
+  claim every _, deviation in @tolerances.stated { is_writable(deviation, @unit) }
+  claim every _, dimension in @dimensions { is_drawable(dimension.limits, @unit) }
 
   // A fit is between two different sizes of this drawing.
   claim every pair in @pairs {
     @dimensions.has(pair.shaft) and @dimensions.has(pair.hole) and pair.shaft != pair.hole
   }
+
+// A written figure has at most 12 places, and half of its last place takes one more.
+pub spec fn is_drawable(limits: Limits, unit: Unit) -> Bool {
+  is_exact(limits.low, unit, 13)
+    and is_exact(limits.high, unit, 13)
+    and limits.high - limits.low >= unit.step(12)
+}
 
 table Keyword | text: Str {
   units       | "units"

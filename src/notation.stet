@@ -29,7 +29,24 @@ pub data Figure { length: Length, form: Form }
 // A figure by itself leaves its tolerance to the caller.
 pub type Written = alone(Figure) | toleranced(Limits)
 
+// Whether the length is exact in 12 places.
+pub spec fn is_writable(length: Int, unit: Unit) -> Bool {
+  match unit {
+    :inch => length % 254_000_000 == 0
+    :millimeter => length % 10_000_000 == 0
+  }
+}
+
 pub fn parse_size(text: Str, unit: Unit) -> Written {
+  claim if succeeds {
+    match result {
+      :alone(figure) => {
+        is_writable(figure.length, unit) and figure.form is :fraction | :decimal(0..=12)
+      }
+      :toleranced(limits) => is_writable(limits.low, unit) and is_writable(limits.high, unit)
+    }
+  }
+
   var input = scan.new(text)
   _ = input.eat_token("Ø") or input.eat_token("⌀")
   first = read_figure(edit input, unit)
@@ -42,6 +59,8 @@ pub fn parse_size(text: Str, unit: Unit) -> Written {
 
 // Reads a title block's tolerance, such as ±.01.
 pub fn parse_plus_minus(text: Str, unit: Unit) -> Length {
+  claim if succeeds { is_writable(result, unit) }
+
   var input = scan.new(text)
   if not eat_plus_minus(edit input) { fail Problem.not_plus_minus }
   figure = read_figure(edit input, unit)
@@ -51,6 +70,11 @@ pub fn parse_plus_minus(text: Str, unit: Unit) -> Length {
 
 // Reads what follows a size's first figure.
 fn read_limits(edit input: Scanner, first: Figure, unit: Unit) -> Limits {
+  proved require is_writable(first.length, unit)
+  claim if succeeds {
+    is_writable(result.low, unit) and is_writable(result.high, unit)
+  }
+
   nominal = first.length
   if eat_plus_minus(edit input) {
     return plus_minus(nominal, read_figure(edit input, unit).length)
@@ -88,6 +112,8 @@ fn eat_plus_minus(edit input: Scanner) -> Bool {
 }
 
 fn read_deviation(edit input: Scanner, unit: Unit) -> i128 {
+  claim if succeeds { is_writable(result, unit) }
+
   if input.eat_token("+") { return read_figure(edit input, unit).length }
   if input.eat_token("-") or input.eat_token("−") { return -read_figure(edit input, unit).length }
 
@@ -98,6 +124,10 @@ fn read_deviation(edit input: Scanner, unit: Unit) -> i128 {
 
 // Reads a decimal, a fraction or a mixed number, and the unit's symbol if it follows.
 fn read_figure(edit input: Scanner, unit: Unit) -> Figure {
+  claim if succeeds {
+    is_writable(result.length, unit) and result.form is :fraction | :decimal(0..=12)
+  }
+
   _ = input.skip_to_token()
   figure = if eat_fraction(edit input, unit) is some(length) {
     Figure { length, form: :fraction }
@@ -145,6 +175,10 @@ fn read_digits(edit input: Scanner) -> Str {
 }
 
 fn decimal(whole: Str, decimals: Str, unit: Unit) -> Figure {
+  claim if succeeds {
+    is_writable(result.length, unit) and result.form is :decimal(0..=12)
+  }
+
   places = decimals.size
   if places > max_written_places { fail Problem.too_many_places }
   steps = i128.parse("{whole}{decimals}") catch _ { fail Problem.too_large }
@@ -154,6 +188,8 @@ fn decimal(whole: Str, decimals: Str, unit: Unit) -> Figure {
 
 // Consumes nothing unless a fraction comes next.
 fn eat_fraction(edit input: Scanner, unit: Unit) -> Length? {
+  claim if succeeds and result is some(length) { is_writable(length, unit) }
+
   var ahead = input
   above = ahead.eat_while(digits)
   if above.is_empty() or not ahead.eat("/") { return none }

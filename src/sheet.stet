@@ -1,8 +1,8 @@
 // A drawing with each of its sizes converted to the other system.
-import ./conversion { Figures, Loss, is_shortest, is_widest }
+import ./conversion { Figures, Limits, Loss, is_shortest, is_widest }
 import ./drawing { Dimension, Drawing, Pair }
 import ./fit { Clearance }
-import ./length { Unit }
+import ./length { Unit, is_exact }
 import ./lines { Mistake }
 
 const usual_loss: Loss = 1000  // 10%
@@ -33,6 +33,20 @@ pub type Fit {
 
 pub data Sheet { drawn_in: Unit, sizes: Map<Text, Converted>, fits: List<Fit> }
 
+spec fn allowance(dimension: Dimension, source: Drawing, requested: Loss?) -> Int {
+  dimension.max_loss else requested else source.max_loss else 1000
+}
+
+spec fn is_refused(dimension: Dimension, source: Drawing, requested: Loss?) -> Bool {
+  source.unit == :millimeter
+    and allowance(dimension, source, requested) == 0
+    and not has_exact_inches(dimension.limits)
+}
+
+spec fn has_exact_inches(limits: Limits) -> Bool {
+  is_exact(limits.low, :inch, 18) and is_exact(limits.high, :inch, 18)
+}
+
 spec fn keeps_its_fit(hole: Converted, shaft: Converted) -> Bool {
   drawn = fit.kind_of_parts(hole.drawn.limits, shaft.drawn.limits)
   drawn == :transition or fit.kind_of_parts(hole.figures.limits, shaft.figures.limits) == drawn
@@ -40,13 +54,22 @@ spec fn keeps_its_fit(hole: Converted, shaft: Converted) -> Bool {
 
 // `requested` replaces the drawing's allowance, but not one that a size has for itself.
 pub fn convert(source: Drawing, requested: Loss?) -> Sheet {
+  // It refuses only a size that may lose nothing and has no exact inches, and gives its line.
+  claim never panics
+  claim fails == any _, dimension in source.dimensions { is_refused(dimension, source, requested) }
+  claim if fails Mistake { line, .. } {
+    any _, dimension in source.dimensions {
+      dimension.line == line and is_refused(dimension, source, requested)
+    }
+  }
+
   // Every size is converted to the other unit, under its own allowance if it has one.
   claim if succeeds {
     every name, dimension in source.dimensions {
       result.sizes.get(name) is some(size)
         and size.drawn == dimension
         and size.figures.unit != source.unit
-        and size.allowed == (dimension.max_loss else requested else source.max_loss else 1000)
+        and size.allowed == allowance(dimension, source, requested)
     }
   }
 
@@ -90,6 +113,9 @@ pub fn convert(source: Drawing, requested: Loss?) -> Sheet {
 }
 
 fn convert_size(drawn: Dimension, unit: Unit, allowed: Loss) -> Converted {
+  proved require drawing.is_drawable(drawn.limits, unit.other())
+  claim fails == (unit == :inch and allowed == 0 and not has_exact_inches(drawn.limits))
+
   // Any loss above zero is enough for the finest tolerance that a drawing can state.
   figures = conversion.convert(drawn.limits, unit, allowed) else fail Mistake {
     line: drawn.line,
