@@ -1,7 +1,7 @@
 # Notes
 
 ## Open questions about the spec
-- **What tolerance do decimal places imply?** The spec doesn't say, and title blocks differ. A drawing can state its own. If it states none for decimals, a figure may vary by half of its last place, so 2.50 is ±0.005. A whole number or a fraction has no decimal places, and is refused unless the drawing gives it a tolerance.
+- **What tolerance do decimal places imply?** The spec doesn't say, and title blocks differ. A drawing can state its own. If it states none for whole numbers or decimals, a figure may vary by half of its last place, so 2.50 is ±0.005. If it states any, even just `tolerance X`, a figure with another number of places is refused. A whole number or a fraction has no decimal places, and is refused unless the drawing gives it a tolerance.
 - **How much tolerance may be given up when the designer doesn't say?** 10% of each size's whole tolerance, counting both ends together.
 - **Which limits does stock have to fall within?** Stock that's within the drawn limits makes a good part, but a shop that inspects to the converted limits may reject it. So it's listed, and marked if it's outside the converted ones.
 

@@ -83,6 +83,19 @@ test "no other tolerance is guessed" {
   expect refusal("units in\ntolerance .XX ±.001\na: 2.5") == "3: {needs} `tolerance .X ±...`"
 }
 
+test "a title block's line for one number of places leaves the others with no tolerance" {
+  forms = ["X", ".X", ".XX", ".XXX"]
+  listed = each(0..4)
+  written = each(0..4)
+  file = "units in\ntolerance {forms[listed]} ±.25\na: {["2", "2.0", "2.00", "2.000"][written]}"
+  if written == listed {
+    expect limits_of(parse(file), "a") == "1.75 to 2.25"
+  } else {
+    expect refusal(file)
+      == "3: `a` needs a tolerance beside it, or a line `tolerance {forms[written]} ±...`"
+  }
+}
+
 test "mistakes in the title block's tolerances" {
   expect refusal("units in\ntolerance ±.01").starts_with("2: expected `tolerance .XX ±.01`")
   expect refusal("units in\ntolerance .X {each(".1", "±.1 -0")}")

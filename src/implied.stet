@@ -1,12 +1,28 @@
 // The tolerance of a figure that has none written beside it.
-import ./length { Length, Unit }
+import ./length { Length, Places, Unit, ticks_in }
 import ./notation { Form }
 
 // The title block's tolerances, each of which goes both above and below a figure.
 pub data Tolerances { stated: Map<Form, Length> = Map() }
 
+spec fn Tolerances.goes_by_places(self) -> Bool {
+  any places: Places { @stated.has(:decimal(places)) }
+}
+
 // Returns how far a figure that's written in this form may vary each way, if anything says.
 pub fn Tolerances.deviation(self, form: Form, unit: Unit) -> Length? {
+  claim if @stated.has(form) { result == @stated.get(form) }
+
+  // Only a decimal gets a tolerance that the designer didn't state, and only if no line of the
+  // title block is for whole numbers or decimals. It's then half of the last place.
+  claim if not @stated.has(form) {
+    if form is :decimal(places) and places > 0 and not @goes_by_places() {
+      result is some(deviation) and deviation * 2 * 10.power(places) == ticks_in(unit)
+    } else {
+      result is none
+    }
+  }
+
   if @stated.get(form) is some(deviation) { return deviation }
 
   // Once a title block goes by decimal places, one that it leaves out is likely an oversight, and a
@@ -27,7 +43,7 @@ pub fn parse_form(word: Str) -> Form? {
   decimals = after_point else ""
   if whole.size + decimals.size == 0 { return none }
   if not "{whole}{decimals}".bytes.all(letter => letter == 'X') { return none }
-  :decimal(try length.Places.of(decimals.size))
+  :decimal(try Places.of(decimals.size))
 }
 
 pub fn form_name(form: Form) -> Text {
