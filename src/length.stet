@@ -2,6 +2,7 @@
 //
 // Every length is a whole number of ticks of 10^-19 mm. An inch is exactly 25.4 mm, so a figure of
 // up to 18 places in either unit is a whole number of ticks, and changing units never rounds.
+part proofs/digits
 
 pub const max_places = 18
 
@@ -52,10 +53,43 @@ pub fn Unit.can_write(self, length: i128, places: Places) -> Bool {
   length % @step(places) == 0
 }
 
+spec fn is_digits(text: [u8]) -> Bool {
+  text.size > 0 and every c in text { '0' <= c <= '9' }
+}
+
+// Whether someone who reads `text` as a decimal in `unit` gets this length, and sees this many
+// places.
+pub spec fn reads_as(text: [u8], length: Int, unit: Unit, places: Places) -> Bool {
+  opaque
+  if length < 0 {
+    text.size > 0 and text[0] == '-' and reads_unsigned_as(text[1..], -length, unit, places)
+  } else {
+    reads_unsigned_as(text, length, unit, places)
+  }
+}
+
+spec fn reads_unsigned_as(text: [u8], length: Int, unit: Unit, places: Places) -> Bool {
+  if places == 0 {
+    return is_digits(text) and value_of_digits(text, 10) * ticks_in(unit) == length
+  }
+
+  point = text.size - places - 1
+  if point < 0 or text[point] != '.' { return false }
+  whole = text[..point]
+  decimals = text[point + 1..]
+  scale = 10.power(places)
+  is_digits(whole)
+    and is_digits(decimals)
+    and (value_of_digits(whole, 10) * scale + value_of_digits(decimals, 10)) * ticks_in(unit)
+      == length * scale
+}
+
 // Writes a length, or a negative difference of two, with exactly this many places.
 pub fn Unit.figure(self, length: i128, places: Places) -> Text {
   require @can_write(length, places)
+  claim reads_as(result, length, self, places)
 
+  proof digits_read_back(self, length, places)
   sign = if length < 0 { "-" } else { "" }
   whole = length.abs() / @step(0)
   if places == 0 { return "{sign}{whole}" }
@@ -72,10 +106,35 @@ fn Unit.places_for(self, length: i128) -> Places {
   panic("the length came from figures in this unit")
 }
 
-pub fn Unit.shortest(self, length: i128) -> Text { @figure(length, @places_for(length)) }
+pub fn Unit.shortest(self, length: i128) -> Text {
+  claim any places: Places { reads_as(result, length, self, places) }
+
+  @figure(length, @places_for(length))
+}
+
+// Whether `text` is two figures with " to " between them, which read as these lengths.
+pub spec fn reads_as_range(text: [u8], low: Int, high: Int, unit: Unit, places: Places) -> Bool {
+  opaque
+  any at in 0..text.size - 4 {
+    text[at..at + 4] == " to "
+      and reads_as(text[..at], low, unit, places)
+      and reads_as(text[at + 4..], high, unit, places)
+  }
+}
+
+// Writes two lengths with exactly this many places.
+pub fn Unit.range(self, low: i128, high: i128, places: Places) -> Text {
+  claim reads_as_range(result, low, high, self, places)
+
+  first = @figure(low, places)
+  last = @figure(high, places)
+  proof joins_a_range(first, last, low, high, self, places)
+  "{first} to {last}"
+}
 
 // Writes two lengths with the fewest places that state both.
 pub fn Unit.span(self, low: i128, high: i128) -> Text {
-  places = max(@places_for(low), @places_for(high))
-  "{@figure(low, places)} to {@figure(high, places)}"
+  claim any places: Places { reads_as_range(result, low, high, self, places) }
+
+  @range(low, high, max(@places_for(low), @places_for(high)))
 }

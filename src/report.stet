@@ -89,8 +89,7 @@ fn as_drawn(dimension: Dimension, unit: Unit) -> Text {
 }
 
 fn figures_text(figures: Figures) -> Text {
-  low = figures.unit.figure(figures.limits.low, figures.places)
-  "{low} to {figures.unit.figure(figures.limits.high, figures.places)}"
+  figures.unit.range(figures.limits.low, figures.limits.high, figures.places)
 }
 
 fn limits_text(limits: Limits, unit: Unit) -> Text { unit.span(limits.low, limits.high) }
