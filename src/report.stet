@@ -2,7 +2,8 @@
 import unicode
 import ./conversion { Figures, Limits }
 import ./drawing { Dimension }
-import ./length { Unit }
+import ./fit { Kind }
+import ./length { Places, Unit, reads_as_range }
 import ./sheet { Converted, Fit, Sheet }
 import ./stock { Item }
 
@@ -16,43 +17,109 @@ pub fn text(converted: Sheet, stock_list: List<Item>?) -> Text {
 fn sizes_section(converted: Sheet) -> Text {
   from = converted.drawn_in
   to = from.other()
-  var rows: List<List<Text>> = [
-    ["Size", "As drawn", "Limits ({from.symbol})", "Limits ({to.symbol})", "Lost", "Allowed"],
+  headings: List<Text> = [
+    "Size",
+    "As drawn",
+    "Limits ({from.symbol})",
+    "Limits ({to.symbol})",
+    "Lost",
+    "Allowed",
   ]
 
-  for _, size in converted.sizes {
-    rows.push([
-      size.drawn.name,
-      as_drawn(size.drawn, from),
-      limits_text(size.drawn.limits, from),
-      figures_text(size.figures),
-      percent(conversion.share_lost(size.drawn.limits, size.figures.limits)),
-      percent(size.allowed),
+  "Sizes, from {from.plural} to {to.plural}\n"
+    + unicode.format_table([headings] + size_rows(converted), [
+      :left,
+      :left,
+      :left,
+      :left,
+      :right,
+      :right,
     ])
+}
+
+// Whether a cell reads as these two lengths, in any number of places.
+spec fn shows_span(cell: [u8], low: Int, high: Int, unit: Unit) -> Bool {
+  any places: Places { reads_as_range(cell, low, high, unit, places) }
+}
+
+spec fn shows_size(row: [Text], size: Converted, drawn_in: Unit) -> Bool {
+  figures = size.figures
+  row.size == 6
+    and row[0] == size.drawn.name
+    and shows_span(row[2], size.drawn.limits.low, size.drawn.limits.high, drawn_in)
+    and reads_as_range(
+      row[3],
+      figures.limits.low,
+      figures.limits.high,
+      figures.unit,
+      figures.places,
+    )
+}
+
+fn size_rows(converted: Sheet) -> List<List<Text>> {
+  claim result.size == converted.sizes.size
+  claim every at, size in converted.sizes.values() {
+    shows_size(result[at], size, converted.drawn_in)
   }
 
-  "Sizes, from {from.plural} to {to.plural}\n"
-    + unicode.format_table(rows, [:left, :left, :left, :left, :right, :right])
+  from = converted.drawn_in
+  converted.sizes.map((_, size) => [
+    size.drawn.name,
+    as_drawn(size.drawn, from),
+    limits_text(size.drawn.limits, from),
+    figures_text(size.figures),
+    percent(conversion.share_lost(size.drawn.limits, size.figures.limits)),
+    percent(size.allowed),
+  ])
 }
 
 fn fits_section(converted: Sheet) -> Text {
   from = converted.drawn_in
   to = from.other()
-  var rows: List<List<Text>> = [
-    ["Shaft", "Hole", "As drawn ({from.symbol})", "Converted ({to.symbol})", "Fit"],
+  headings: List<Text> = [
+    "Shaft",
+    "Hole",
+    "As drawn ({from.symbol})",
+    "Converted ({to.symbol})",
+    "Fit",
   ]
 
-  for mating in converted.fits {
-    rows.push([
-      mating.pair.shaft,
-      mating.pair.hole,
-      from.span(mating.drawn.least, mating.drawn.most),
-      to.span(mating.converted.least, mating.converted.most),
-      kind_text(mating),
-    ])
-  }
+  "Clearances, which are negative where the parts interfere\n"
+    + unicode.format_table([headings] + fit_rows(converted), [])
+}
 
-  "Clearances, which are negative where the parts interfere\n" + unicode.format_table(rows, [])
+spec fn shows_fit(row: [Text], mating: Fit, drawn_in: Unit) -> Bool {
+  row.size == 5
+    and row[0] == mating.pair.shaft
+    and row[1] == mating.pair.hole
+    and shows_span(row[2], mating.drawn.least, mating.drawn.most, drawn_in)
+    and shows_span(row[3], mating.converted.least, mating.converted.most, drawn_in.other())
+    and names_kind(row[4], mating.drawn.kind(), mating.converted.kind())
+}
+
+spec fn names_kind(cell: [u8], drawn: Kind, converted: Kind) -> Bool {
+  match (converted, drawn) {
+    (:clearance, :clearance) => cell == "clearance"
+    (:transition, :transition) => cell == "transition"
+    (:interference, :interference) => cell == "interference"
+    (:clearance, :transition) => cell == "clearance (drawn as transition)"
+    (:interference, :transition) => cell == "interference (drawn as transition)"
+    else => false
+  }
+}
+
+fn fit_rows(converted: Sheet) -> List<List<Text>> {
+  claim result.size == converted.fits.size
+  claim every at, mating in converted.fits { shows_fit(result[at], mating, converted.drawn_in) }
+
+  from = converted.drawn_in
+  converted.fits.map(mating => [
+    mating.pair.shaft,
+    mating.pair.hole,
+    from.span(mating.drawn.least, mating.drawn.most),
+    from.other().span(mating.converted.least, mating.converted.most),
+    kind_text(mating),
+  ])
 }
 
 // A transition fit that only just overlaps can narrow to one of the other kinds.

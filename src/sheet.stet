@@ -31,6 +31,9 @@ pub type Fit {
   // Converting never makes a fit tighter or looser than the drawing allowed.
   claim @drawn.least <= @converted.least <= @converted.most <= @drawn.most
 
+  // Nor does it leave just one clearance, which could make a press fit one whose parts only touch.
+  claim if @drawn.least < @drawn.most { @converted.least < @converted.most }
+
 pub data Sheet { drawn_in: Unit, sizes: Map<Text, Converted>, fits: List<Fit> }
 
 spec fn allowance(dimension: Dimension, source: Drawing, requested: Loss?) -> Int {
