@@ -131,15 +131,33 @@ fn kind_text(mating: Fit) -> Text {
 
 fn stock_section(converted: Sheet, items: [Item]) -> Text {
   var rows: List<List<Text>> = [["Size", "Stock", "Listed as", "Note"]]
-  for name, size in converted.sizes {
-    matches = stock.within(items, size.drawn.limits)
-    if matches.is_empty() { rows.push([name, "(none)"]) }
-    for item in matches {
-      rows.push([name, item.name, item.written, cautions(item, size)])
-    }
+  for _, size in converted.sizes { rows.append(stock_rows(size, items)) }
+  "Stock within the drawn limits\n" + unicode.format_table(rows, [])
+}
+
+spec fn shows_item(row: [Text], item: Item, size: Converted) -> Bool {
+  converted = size.figures.limits
+  is_outside = item.limits.low < converted.low or item.limits.high > converted.high
+  row.size == 4
+    and row[0] == size.drawn.name
+    and row[1] == item.name
+    and row[2] == item.written
+    and row[3].starts_with("outside the converted limits") == is_outside
+    and row[3].ends_with("no tolerance listed") == item.is_nominal
+}
+
+fn stock_rows(size: Converted, items: [Item]) -> List<List<Text>> {
+  spec drawn = size.drawn.limits
+  spec good = items.filter(item => drawn.low <= item.limits.low and item.limits.high <= drawn.high)
+  claim if good.is_empty() {
+    result is [[name, "(none)"]] and name == size.drawn.name
+  } else {
+    result.size == good.size and every at, item in good { shows_item(result[at], item, size) }
   }
 
-  "Stock within the drawn limits\n" + unicode.format_table(rows, [])
+  matches = stock.within(items, size.drawn.limits)
+  if matches.is_empty() { return [[size.drawn.name, "(none)"]] }
+  matches.map(item => [size.drawn.name, item.name, item.written, cautions(item, size)])
 }
 
 fn cautions(item: Item, size: Converted) -> Text {
