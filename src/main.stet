@@ -57,6 +57,30 @@ fn read_stock(file: cli.File) -> List<Item> {
 }
 
 fn run(options: Options) {
+  // What's printed is the report of the drawing that was read, under the option that was given.
+  claim before sheet.convert(parsed, requested) {
+    last drawing.parse returned read
+      and identical(read, parsed)
+      and requested == options.max_loss?.loss
+  }
+
+  claim before report.text(shown, _) { last sheet.convert returned made and identical(made, shown) }
+
+  claim before report.text(_, items) {
+    if options.stock is none {
+      items is none
+    } else {
+      last stock.parse returned listed and items == listed
+    }
+  }
+
+  claim if succeeds {
+    last report.text returned text and io.printed() == text.bytes
+  }
+
+  // After a mistake in either file, there's no report.
+  claim if fails :mistake(_) | :read_failed(_) { io.with_stdout never called }
+
   source = read_text(options.drawing)
   converted = sheet.convert(drawing.parse(source), options.max_loss?.loss) catch mistake {
     fail located(mistake, options.drawing)

@@ -8,6 +8,11 @@ import ./sheet { Converted, Fit, Sheet }
 import ./stock { Item }
 
 pub fn text(converted: Sheet, stock_list: List<Item>?) -> Text {
+  // No section that has something to say is left out.
+  claim result.starts_with(sizes_section(converted))
+  claim converted.fits.is_empty() or result.contains(fits_section(converted))
+  claim if stock_list is some(items) { result.ends_with(stock_section(converted, items)) }
+
   var sections: List<Text> = [sizes_section(converted)]
   if not converted.fits.is_empty() { sections.push(fits_section(converted)) }
   if stock_list is some(items) { sections.push(stock_section(converted, items)) }
@@ -15,6 +20,10 @@ pub fn text(converted: Sheet, stock_list: List<Item>?) -> Text {
 }
 
 fn sizes_section(converted: Sheet) -> Text {
+  claim any unicode.format_table(rows, _) returned laid_out {
+    rows.size > 0 and rows[1..] == size_rows(converted) and result.ends_with(laid_out)
+  }
+
   from = converted.drawn_in
   to = from.other()
   headings: List<Text> = [
@@ -26,15 +35,9 @@ fn sizes_section(converted: Sheet) -> Text {
     "Allowed",
   ]
 
+  lines = [headings] + size_rows(converted)
   "Sizes, from {from.plural} to {to.plural}\n"
-    + unicode.format_table([headings] + size_rows(converted), [
-      :left,
-      :left,
-      :left,
-      :left,
-      :right,
-      :right,
-    ])
+    + unicode.format_table(lines, [:left, :left, :left, :left, :right, :right])
 }
 
 // Whether a cell reads as these two lengths, in any number of places.
@@ -74,6 +77,10 @@ fn size_rows(converted: Sheet) -> List<List<Text>> {
 }
 
 fn fits_section(converted: Sheet) -> Text {
+  claim any unicode.format_table(rows, _) returned laid_out {
+    rows.size > 0 and rows[1..] == fit_rows(converted) and result.ends_with(laid_out)
+  }
+
   from = converted.drawn_in
   to = from.other()
   headings: List<Text> = [
@@ -130,9 +137,16 @@ fn kind_text(mating: Fit) -> Text {
 }
 
 fn stock_section(converted: Sheet, items: [Item]) -> Text {
-  var rows: List<List<Text>> = [["Size", "Stock", "Listed as", "Note"]]
-  for _, size in converted.sizes { rows.append(stock_rows(size, items)) }
-  "Stock within the drawn limits\n" + unicode.format_table(rows, [])
+  claim any unicode.format_table(rows, _) returned laid_out {
+    rows.size > 0
+      and rows[1..] == converted.sizes.values().flat_map(size => stock_rows(size, items))
+      and result.ends_with(laid_out)
+  }
+
+  headings: List<Text> = ["Size", "Stock", "Listed as", "Note"]
+  var matches = List<List<Text>>()
+  for _, size in converted.sizes { matches.append(stock_rows(size, items)) }
+  "Stock within the drawn limits\n" + unicode.format_table([headings] + matches, [])
 }
 
 spec fn shows_item(row: [Text], item: Item, size: Converted) -> Bool {
