@@ -1,9 +1,11 @@
 // Reads a drawing: its title block, and then its sizes and fits.
+part proofs/drawable
+
 import ./conversion { Limits, Loss }
 import ./implied { Tolerances }
 import ./length { Length, Unit, is_exact }
 import ./lines { Line, Mistake }
-import ./notation { Form, is_writable }
+import ./notation { Figure, Form, is_writable }
 
 pub data Dimension {
   name: Text,
@@ -37,6 +39,7 @@ pub type Drawing {
 
 // A written figure has at most 12 places, and half of its last place takes one more.
 pub spec fn is_drawable(limits: Limits, unit: Unit) -> Bool {
+  opaque
   is_exact(limits.low, unit, 13)
     and is_exact(limits.high, unit, 13)
     and limits.high - limits.low >= unit.step(12)
@@ -119,6 +122,26 @@ fn Drawing.implied_deviation(self, line: Line, name: Str, form: Form) -> Length 
 }
 
 fn Drawing.add_dimension(edit self, line: Line, name: Str, text: Str) {
+  // A size has the limits that were written, or else those that the title block implies.
+  claim if succeeds {
+    @dimensions.get(name) is some(added)
+      and added.line == line.number
+      and last notation.parse_size(_, unit) returned size
+      and unit == @unit
+      and match size {
+        :toleranced(given) => added.limits == given and added.implied_deviation is none
+        :alone(figure) => {
+          @tolerances.deviation(figure.form, @unit) is some(deviation)
+            and added.implied_deviation == deviation
+            and added.limits.low == figure.length - deviation
+            and added.limits.high == figure.length + deviation
+        }
+      }
+  }
+
+  // It never takes the place of an earlier one.
+  claim every earlier, dimension in old @dimensions { @dimensions.get(earlier) == dimension }
+
   if name.is_empty() { fail line.mistake("a size needs a name before its colon") }
   if keyword_of(name) is not none { fail line.mistake("write `{name}` with no colon after it") }
   if @dimensions.get(name) is some(earlier) {
@@ -129,10 +152,14 @@ fn Drawing.add_dimension(edit self, line: Line, name: Str, text: Str) {
   max_loss = if clause is some(after) { some(parse_own_loss(line, after)) } else { none }
   var implied_deviation: Length? = none
   limits = match notation.parse_size(written, @unit) {
-    :toleranced(given) => given
+    :toleranced(given) => {
+      proof written_limits_are_drawable(given, @unit)
+      given
+    }
     :alone(figure) => {
       deviation = @implied_deviation(line, name, figure.form)
       implied_deviation = deviation
+      proof implied_limits_are_drawable(@tolerances, figure, deviation, @unit)
       notation.plus_minus(figure.length, deviation)
     }
   }

@@ -1,7 +1,7 @@
 // Reads sizes as they're written on a drawing, such as 1 1/2 ±1/64 or .4988/.4995.
 import scan { Scanner }
 import ./conversion { Limits, Loss }
-import ./length { Length, Places, Unit }
+import ./length { Length, Places, Unit, ticks_in }
 
 // This is fewer than a converted figure may have, so that there are always places to add.
 const max_written_places = 12
@@ -97,11 +97,19 @@ fn read_limits(edit input: Scanner, first: Figure, unit: Unit) -> Limits {
 }
 
 pub fn plus_minus(nominal: Length, deviation: Length) -> Limits {
+  claim if succeeds {
+    result.low == nominal - deviation and result.high == nominal + deviation
+  }
+
   between(nominal - deviation, nominal + deviation)
 }
 
 // Drawings put the high limit first as often as the low one.
 fn between(one: i128, other: i128) -> Limits {
+  claim if succeeds {
+    (result.low, result.high) == (one, other) or (result.high, result.low) == (one, other)
+  }
+
   if min(one, other) < 0 { fail Problem.negative }
   high = Length.of(max(one, other)) else fail Problem.too_large
   Limits { low: min(one, other), high }
@@ -179,6 +187,15 @@ fn decimal(whole: Str, decimals: Str, unit: Unit) -> Figure {
     is_writable(result.length, unit) and result.form is :decimal(0..=12)
   }
 
+  // Nothing is rounded. That `i128.parse` refuses a longer number is only tested.
+  claim if succeeds
+      and parsed_int(whole + decimals) is some(number)
+      and 0 <= number < 10.power(38) {
+    result.length * 10.power(decimals.size) == number * ticks_in(unit)
+  }
+
+  claim if succeeds { result.form is :decimal(places) and places == decimals.size }
+
   places = decimals.size
   if places > max_written_places { fail Problem.too_many_places }
   steps = i128.parse("{whole}{decimals}") catch _ { fail Problem.too_large }
@@ -202,10 +219,19 @@ fn eat_fraction(edit input: Scanner, unit: Unit) -> Length? {
   numerator = above.to_int() else fail Problem.too_many_places
   denominator = below.to_int() else fail Problem.too_many_places
   if numerator >= denominator { fail Problem.improper }
+  fraction_of_inch(numerator, denominator)
+}
+
+fn fraction_of_inch(numerator: Int, denominator: Int) -> Length {
+  require 0 <= numerator < denominator
+  claim fails == (numerator * 10.power(12) % denominator != 0)
+  claim if succeeds {
+    result * denominator == numerator * ticks_in(:inch) and is_writable(result, :inch)
+  }
 
   scaled = i128(numerator) * 10.pow(max_written_places)
   if scaled % denominator != 0 { fail Problem.too_many_places }
-  scaled / denominator * unit.step(max_written_places)
+  scaled / denominator * Unit.inch.step(max_written_places)
 }
 
 // Reads a percentage such as 2.5%. The sign is required, since 0.1 could mean 10% or a length.

@@ -64,6 +64,11 @@ test "the finest and the largest figures" {
   expect parsed("9".repeat(each(20, 38, 60))) fails :too_large
 }
 
+test "a fraction with huge numbers is refused" {
+  huge = "9".repeat(20)
+  expect parsed(each("1/{huge}", "{huge}/{huge}9")) fails :too_many_places
+}
+
 test "a figure reads back as it was written" (unit: Unit, steps: u16, places: u8) {
   kept = Int(places) % (max_written_places + 1)
   length = unit.step(kept) * steps
