@@ -55,6 +55,13 @@ table Keyword | text: Str {
 fn keyword_of(word: Str) -> Keyword? { Keyword.all.first_where(keyword => keyword.text == word) }
 
 pub fn parse(file: Str) -> Drawing {
+  // No line is passed over, and neither is a mistake in one.
+  claim if succeeds {
+    last lines.entries returned found
+      and Drawing.add.calls.size == found.size - 1
+      and Drawing.add never failed
+  }
+
   entries = lines.entries(file)
   first = entries.first() else fail Mistake { line: 1, message: "the drawing is empty" }
   var drawing = Drawing { unit: parse_units(first) }
@@ -76,6 +83,8 @@ fn parse_units(line: Line) -> Unit {
 }
 
 fn Drawing.add(edit self, line: Line) {
+  claim if fails Mistake { line: number, .. } { number == line.number }
+
   if line.text.cut(':') is (name, some(size)) { return @add_dimension(line, name.trim(), size) }
 
   (word, rest) = first_word(line.text)
@@ -186,6 +195,10 @@ fn parse_own_loss(line: Line, clause: Str) -> Loss {
 }
 
 fn Drawing.add_pair(edit self, line: Line, text: Str) {
+  claim if succeeds {
+    @pairs.size == (old @pairs).size + 1 and (old @pairs).is_prefix_of(@pairs)
+  }
+
   names = text.split_text(" in ").map(name => name.trim())
   [shaft, hole] = names else fail line.mistake("expected `fit SHAFT in HOLE`, with just one `in`")
   for name in names {

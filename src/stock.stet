@@ -9,12 +9,25 @@ import ./notation
 pub data Item { name: Text, written: Text, limits: Limits, is_nominal: Bool }
 
 pub fn parse(file: Str) -> List<Item> {
+  claim if succeeds {
+    last lines.entries returned found and result.size == found.size
+  }
+
   lines.entries(file).map(line => {
     parse_item(line) catch notation.Problem(problem) { fail line.mistake(problem.message) }
   })
 }
 
 fn parse_item(line: Line) -> Item {
+  // An item has all of the tolerance that was listed, and no other.
+  claim if succeeds {
+    last notation.parse_size returned size and match size {
+      :toleranced(limits) => result.limits == limits and not result.is_nominal
+      :alone(figure) =>
+        result.limits.low == figure.length == result.limits.high and result.is_nominal
+    }
+  }
+
   (before, after) = line.text.cut_last(':')
   name = before.trim()
   size = after else fail line.mistake("expected an item, as in `ground rod: 12 +0 -0.011 mm`")
