@@ -1,8 +1,9 @@
 #!/usr/bin/env python3
-"""Checks every figure in $PROGRAM's report of large random drawings against exact fractions.
+"""Checks every figure in $PROGRAM's report of random drawings against exact fractions.
 
 It makes the numbers first and writes them out afterward, so it has no parser to share a mistake.
 """
+import itertools
 import math
 import os
 import random
@@ -10,8 +11,8 @@ import re
 import subprocess
 from fractions import Fraction
 
-SIZES = 5000
 STOCK = 200
+PLACES = [0, 1, 2, 2, 3, 3, 4, 4, 5, 12]
 MILLIMETERS = {"in": Fraction(254, 10), "mm": Fraction(1)}
 
 rng = random.Random(1)
@@ -27,12 +28,33 @@ def decimal(value, places):
 
 def mixed(value):
     whole, part = divmod(value, 1)
-    return f"{whole} {part}" if whole and part else str(value)
+    return f"{whole}{rng.choice(' -')}{part}" if whole and part else str(value)
 
 
-def random_size(unit):
-    """Returns how a size is written, and its two limits."""
-    places = rng.choice([1, 2, 2, 3, 3, 4, 4, 5, 12])
+def form_name(places):
+    return "." + "X" * places if places else "X"
+
+
+def random_tolerances(unit, forms):
+    """Returns the deviation for each form, which differs from what the form would imply by itself."""
+    deviations = {form_name(n): Fraction(rng.randint(1, 30), 10**n) for n in sorted(set(PLACES))}
+    if unit == "in":
+        deviations["fraction"] = Fraction(rng.randint(1, 30), 64)
+    return {form: deviation for form, deviation in deviations.items() if form in forms}
+
+
+def implied(tolerances, form):
+    """Returns how far a figure with no tolerance beside it may vary, or None if it's refused."""
+    if form in tolerances:
+        return tolerances[form]
+    if form.startswith(".") and set(tolerances) <= {"fraction"}:
+        return Fraction(5, 10 ** len(form))
+    return None
+
+
+def random_size(unit, tolerances):
+    """Returns how a size is written, its two limits, and any deviation that was implied."""
+    places = rng.choice(PLACES)
     is_fraction = unit == "in" and rng.random() < 0.2
     step = Fraction(1, 64 if is_fraction else 10**places)
     show = mixed if is_fraction else lambda value: decimal(value, places)
@@ -44,10 +66,16 @@ def random_size(unit):
         (f"{show(nominal)} ±{show(above)}", nominal - above, high),
         (f"{show(nominal)} +{show(above)} -{show(below)}", low, high),
         (f"{show(low)} to {show(high)}", low, high),
+        (f"{show(nominal)} +{show(above + below)}/+{show(below)}", nominal + below, high + below),
     ]
-    if not is_fraction:
-        ways.append((f"{show(high)}/{show(low)}", low, high))
-        ways.append((show(nominal), nominal - step / 2, nominal + step / 2))
+    ways = [(*way, None) for way in ways]
+    if places and not is_fraction:
+        ways.append((f"{show(high)}/{show(low)}", low, high, None))
+    alone = show(nominal)
+    form = "fraction" if "/" in alone else form_name(len(alone.partition(".")[2]))
+    deviation = implied(tolerances, form)
+    if deviation and deviation <= nominal:
+        ways += [(alone, nominal - deviation, nominal + deviation, deviation)] * 2
     return rng.choice(ways)
 
 
@@ -66,48 +94,78 @@ def span(cell):
     return tuple(Fraction(figure) for figure in cell.split(" to "))
 
 
-def report(unit, sizes, fits, stock):
-    """Runs the program, and returns the rows of its three tables."""
+def run(lines, options):
     with open("drawing", "w", encoding="utf-8") as file:
-        print("units", unit, file=file)
-        for name, (written, _, _, percent) in sizes.items():
-            print(f"{name}: {written}, max-loss {decimal(percent, 2)}%", file=file)
-        for shaft, hole in fits:
-            print(f"fit {shaft} in {hole}", file=file)
+        file.writelines(f"{line}\n" for line in lines)
+    command = [os.environ["PROGRAM"], "drawing", *options]
+    return subprocess.run(command, capture_output=True, encoding="utf-8")
+
+
+def report(lines, options, stock):
+    """Runs the program, and returns the rows of its three tables."""
     with open("stock", "w", encoding="utf-8") as file:
         for name, (written, _, _) in stock.items():
             print(f"{name}: {written}", file=file)
-    command = [os.environ["PROGRAM"], "drawing", "--stock", "stock"]
-    output = subprocess.check_output(command, encoding="utf-8")
-    tables = [table.splitlines()[2:] for table in output.split("\n\n")]
+    result = run(lines, [*options, "--stock", "stock"])
+    assert (result.returncode, result.stderr) == (0, ""), result.stderr
+    tables = [table.splitlines()[2:] for table in result.stdout.split("\n\n")]
     return [[re.split("  +", row) for row in table] for table in tables]
 
 
 def random_stock():
     """Returns how an item is written, and its limits in millimeters."""
     unit = rng.choice(["in", "mm"])
-    written, low, high = random_size(unit)
-    if re.fullmatch("[0-9.]+", written):
+    written, low, high, deviation = random_size(unit, {})
+    if deviation:
         low = high = Fraction(written)
     return f"{written} {unit}", low * MILLIMETERS[unit], high * MILLIMETERS[unit]
 
 
-def check(unit, other):
+def check_refusals(lines, title_lines, unit, tolerances):
+    """Puts in a figure whose tolerance nothing gives, and expects its line's number and no report."""
+    figures = {"X": "50", ".X": "50.0", ".XX": "50.00", ".XXXXXX": "50.000000", "fraction": "50 1/2"}
+    for form, figure in figures.items():
+        if implied(tolerances, form) is None and (unit, form) != ("mm", "fraction"):
+            at = rng.randint(title_lines, len(lines))
+            result = run([*lines[:at], f"extra: {figure}", *lines[at:]], [])
+            assert (result.returncode, result.stdout) == (1, ""), (form, tolerances)
+            assert result.stderr.startswith(f"drawing-limits: drawing:{at + 1}: `extra` needs"), result.stderr
+
+
+def check(unit, other, count, forms=(), has_max_loss=False, has_option=False):
     percents = ["0.01", "1", "10", "10", "50", "99.99"] + (["0"] if unit == "in" else [])
-    sizes = {f"s{n}": (*random_size(unit), Fraction(rng.choice(percents))) for n in range(SIZES)}
+    drawing_percent, option_percent = rng.sample([each for each in percents if each != "10"], 2)
+    general = option_percent if has_option else drawing_percent if has_max_loss else "10"
+    options = ["--max-loss", f"{option_percent}%"] if has_option else []
+    tolerances = random_tolerances(unit, forms)
+
+    lines = [f"units {unit}"] + ([f"max-loss {drawing_percent}%"] if has_max_loss else [])
+    lines += [f"tolerance {form} ±{decimal(deviation, 12)}" for form, deviation in tolerances.items()]
+    title_lines = len(lines)
+    sizes = {}
+    for n in range(count):
+        size = random_size(unit, tolerances)
+        own = rng.choice(percents) if rng.random() < 0.6 else None
+        sizes[f"s{n}"] = (*size, Fraction(own or general))
+        lines.append(f"s{n}: {size[0]}" + (f", max-loss {own}%" if own else ""))
     by_size = sorted(sizes, key=lambda name: sizes[name][1])
     fits = [rng.sample(neighbors, 2) for neighbors in zip(by_size, by_size[1:])]
+    lines += [f"fit {shaft} in {hole}" for shaft, hole in fits]
     stock = {f"item{n}": random_stock() for n in range(STOCK)}
-    size_rows, fit_rows, stock_rows = report(unit, sizes, fits, stock)
+
+    check_refusals(lines, title_lines, unit, tolerances)
+    size_rows, fit_rows, stock_rows = report(lines, options, stock)
 
     scale = MILLIMETERS[unit] / MILLIMETERS[other]
     drawn, converted = {}, {}
     assert [row[0] for row in size_rows] == list(sizes)
     for row in size_rows:
-        name, _, drawn_cell, converted_cell, lost, allowed = row
-        _, low, high, percent = sizes[name]
+        name, written_cell, drawn_cell, converted_cell, lost, allowed = row
+        written, low, high, deviation, percent = sizes[name]
         first, last, places = shortest(low * scale, high * scale, percent)
         share = 1 - (last - first) / ((high - low) * scale)
+        note = f" (implied ±{decimal(deviation, 13).rstrip('0').rstrip('.')})" if deviation else ""
+        assert written_cell == written + note, row
         assert span(drawn_cell) == (low, high), row
         assert converted_cell == f"{decimal(first, places)} to {decimal(last, places)}", row
         assert Fraction(lost[:-1]) == Fraction(math.ceil(share * 10000), 100) <= percent, row
@@ -135,8 +193,12 @@ def check(unit, other):
             if low <= least and most <= high
         ] or [(name, "(none)", False, False)]
     assert [(*row[:2], "outside" in row[-1], "no tolerance" in row[-1]) for row in stock_rows] == expected
-    assert sum(item != "(none)" for _, item, _, _ in expected) > 100
+    assert sum(item != "(none)" for _, item, _, _ in expected) > count / 50
 
 
-check("in", "mm")
-check("mm", "in")
+every_form = [*map(form_name, PLACES), "fraction"]
+title_blocks = [[], ["fraction"], ["X"], [".XX", ".XXX"], every_form]
+for units in ("in", "mm"), ("mm", "in"):
+    check(*units, 5000)
+    for choices in itertools.product(title_blocks, [False, True], [False, True]):
+        check(*units, 200, *choices)

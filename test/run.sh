@@ -22,6 +22,16 @@ printf 'units in\nwidth: 2.50 ±.01\n' > plate
 expect_exit 0 "$PROGRAM" plate
 expect_text out '63.25 to 63.75'
 
+# Nothing limits how many sizes and fits a drawing has.
+awk 'BEGIN {
+  print "units in"
+  for (n = 1; n <= 200000; n++) print "s" n ": " n ".50"
+  for (n = 2; n <= 200000; n++) print "fit s" n - 1 " in s" n
+}' > large
+expect_exit 0 "$PROGRAM" large
+[ "$(grep -c 'implied' out)" = 200000 ] || { echo "sizes are missing"; exit 1; }
+[ "$(grep -c ' clearance$' out)" = 199999 ] || { echo "fits are missing"; exit 1; }
+
 printf 'units in\nwidth: wide\n' > mistaken
 expect_exit 1 "$PROGRAM" mistaken
 expect_text err 'mistaken:2: expected a size'
