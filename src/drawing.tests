@@ -16,6 +16,11 @@ test "sizes keep their names and their order" {
   expect limits_of(drawing, "#2 slot depth") == "0.25 to 0.265625"
 }
 
+test "each name for a unit" {
+  expect parse("units {each("in", "inch", "inches")}\na: 1.0").unit == :inch
+  expect parse("units {each("mm", "millimeters", "millimetres")}\na: 1.0").unit == :millimeter
+}
+
 test "comments, blank lines, tabs and files from Windows" {
   drawing = parse("\u{feff}// Plate\r\n\r\nunits\tmm\r\nbore:\t10/10.2 // reamed: twice\r\n")
   expect limits_of(drawing, "bore") == "10 to 10.2"

@@ -57,6 +57,7 @@ pub fn form_name(form: Form) -> Text {
 test "the names of forms" {
   expect parse_form(each("X", "x.", "XX")) == :decimal(0)
   expect parse_form(each(".XX", "X.XX", ".xx")) == :decimal(2)
+  expect parse_form(each("fraction", "fractions")) == :fraction
   expect parse_form(each("", ".", ".00", ".X.X", "angle")) is none
 }
 
