@@ -22,9 +22,6 @@ proof fn digits_read_back(unit: Unit, length: i128, places: Places) {
     prints_as_digits(size % unit.step(0) / unit.step(places), places)
     fits_in_places(size % unit.step(0) / unit.step(places), places)
     joins_at_the_point(whole, decimals, size, unit, places)
-    takes_a_sign(whole + "." + decimals, length, unit, places)
-  } else {
-    takes_a_sign(whole, length, unit, places)
   }
 }
 
@@ -43,8 +40,6 @@ proof fn prints_as_digits(n: Int, width: Places) {
   require n >= 0
   claim is_digits(signed_decimal(n)) and value_of_digits(signed_decimal(n), 10) == n
   claim is_digits(zero_padded(n, width)) and value_of_digits(zero_padded(n, width), 10) == n
-
-  int_reads_back(n, width)
 }
 
 proof fn fits_in_places(n: Int, places: Int) {
@@ -60,24 +55,9 @@ proof fn joins_at_the_point(whole: [u8], decimals: [u8], size: Int, unit: Unit, 
       * ticks_in(unit)
     == size * 10.power(places)
   claim reads_unsigned_as(whole + "." + decimals, size, unit, places)
-
-  spec text = whole + "." + decimals
-  prove text[..whole.size] == whole and text[whole.size + 1..] == decimals
-}
-
-proof fn takes_a_sign(text: [u8], length: Int, unit: Unit, places: Places) {
-  require reads_unsigned_as(text, if length < 0 { -length } else { length }, unit, places)
-  claim reads_as(signed(text, length), length, unit, places)
-
-  prove ("-" + text)[1..] == text
 }
 
 proof fn joins_a_range(first: [u8], last: [u8], low: Int, high: Int, unit: Unit, places: Places) {
   require reads_as(first, low, unit, places), reads_as(last, high, unit, places)
   claim reads_as_range(first + " to " + last, low, high, unit, places)
-
-  spec text = first + " to " + last
-  prove last.size > 0
-  prove text[..first.size] == first and text[first.size + 4..] == last
-  prove text[first.size..first.size + 4] == " to "
 }

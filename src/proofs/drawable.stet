@@ -3,7 +3,7 @@ part of drawing
 
 proof fn written_limits_are_drawable(limits: Limits, unit: Unit) {
   require is_writable(limits.low, unit), is_writable(limits.high, unit)
-  claim limits.low == limits.high or is_drawable(limits, unit) by { cases unit }
+  claim limits.low == limits.high or is_drawable(limits, unit)
 }
 
 proof fn implied_limits_are_drawable(
@@ -21,8 +21,6 @@ proof fn implied_limits_are_drawable(
         and limits.high == figure.length + deviation {
       is_drawable(limits, unit)
     }
-  } by {
-    cases unit
   }
 
   prove is_writable(2 * deviation, unit)
