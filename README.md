@@ -65,14 +65,33 @@ fit pin in bore
 - **A stock list** has a line such as `ground rod: 12 +0 -0.011 mm` for each item, in either unit. An item matches if all of its tolerance is within the drawn limits. The report notes one that's outside the narrower converted limits, or that lists no tolerance. Only sizes are compared, so a drill can match a pin.
 
 ## What's proved
-For the limits as they were read, and before the figures are printed:
-- Every size is converted, or the drawing is refused. Its converted limits lie inside the drawn ones.
-- No more of a tolerance is lost than was allowed, and never all of it.
-- No figures with fewer decimal places would do. If any loss is allowed, figures are found for every tolerance of 0.000000000001 mm or more.
-- A pair's clearance stays within its drawn range. Parts that always had clearance still have it, and parts that always interfered still do.
-- The search of a stock list returns exactly the items that are wholly within the limits it's given.
+The proofs begin with the sizes, fits and stock as they were read, and end with the cells of the report's tables. They measure by an inch of 25.4 mm, and not by the code's own constants.
+
+**Converting**
+- Every size is converted, under the allowance that applies to it. The one exception is a size in millimeters that may lose 0% and has no exact inches, for which the drawing is refused with that size's line. Converting never panics.
+- The converted limits lie inside the drawn ones. No more of a tolerance is lost than was allowed, and never all of it.
+- No figures with fewer decimal places would do, and none with as many are wider.
+
+**Fits**
+- Every fit is worked out from the hole and the shaft that it names, and its clearance stays within its drawn range.
+- A clearance fit stays a clearance fit, and an interference fit stays an interference fit.
+- A fit is called `clearance` if no good shaft is larger than a good hole. Otherwise it's `transition` if some are smaller, and `interference` if none is.
+
+**The report**
+- It has a row for each size and each fit, in the drawing's order. The digits of each limit and clearance read back as exactly that length.
+- A size lists exactly the stock that's wholly within its drawn limits. An item is marked exactly when it's outside the converted limits, and when it has no tolerance.
+- A run that succeeds prints the whole report. If a mistake is found in either file, there's no report.
+
+**Parts of reading**
+- A decimal of up to 38 digits, or a fraction, becomes a length with no rounding or is refused. Picking out its digits is only tested.
+- A figure with no tolerance beside it gets the title block's for its form, or half of its last place, or is refused, as "Implied tolerances" says above. Reading the title block's lines is only tested.
 
 ## What's only tested
-Reading drawings and stock lists, implied tolerances, the lengths of an inch and of each decimal place, finding a fit's two sizes by name, and the report itself, with its kinds of fit and its notes on stock. test/reference.py checks the reports of two random drawings of 5,000 sizes against Python's exact fractions.
+- **Reading the notation:** lines and comments, units, mixed numbers, deviations, percentages, and which of a fit's names is the shaft. So it's only tested that a well-written file is accepted, and that a mistake is found and named.
+- **The rest of the report:** its titles and headings, the As drawn, Lost and Allowed columns of the sizes, and laying the cells out as tables.
+- **The command:** reading the files that it names, its messages and its exit codes.
 
-Each figure is checked as it's printed, so that printing can't round it.
+test/reference.py checks the reports of 42 random drawings of up to 5,000 sizes against Python's exact fractions, so the scripts need python3. The drawings have five kinds of title block, with and without `max-loss` and `--max-loss`. test/run.sh converts one of 200,000 sizes.
+
+## What's checked as it runs
+Each figure is checked as it's printed, so the command would panic sooner than round one. That reading and printing never panic is only tested.
