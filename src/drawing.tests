@@ -122,3 +122,10 @@ test "a fit pairs two sizes that are above it" {
   expect refusal("{sizes}\nfit {each("", "dowel pin", "a in b in c")}")
     == "4: expected `fit SHAFT in HOLE`, with just one `in`"
 }
+
+test "a line of the title block or a fit isn't taken for a size because it has a colon" {
+  expect refusal("units in\ntolerance .XX: .001\nwidth: 2.50")
+    == "2: `tolerance .XX` can't name a size, so write that line as in `tolerance .XX ±.01`"
+  expect refusal("units in\npin: .499\nbore: .501\nfit pin in bore: .001 to .003")
+    == "4: `fit pin in bore` can't name a size, so write that line as in `fit pin in bore`"
+}
