@@ -129,3 +129,21 @@ test "a line of the title block or a fit isn't taken for a size because it has a
   expect refusal("units in\npin: .499\nbore: .501\nfit pin in bore: .001 to .003")
     == "4: `fit pin in bore` can't name a size, so write that line as in `fit pin in bore`"
 }
+
+test "however a keyword's line is mistyped with a colon, it's refused and not lost" {
+  start = each(
+    "{each("tolerance", "tolerances")} {each("X", ".X", "X.XX", "fraction", ".XXX places")}",
+    "{each("", "tol ", "decimals ")}{each(".X", ".XX", "X.XXX")}",
+    each("tolerance", "tolerances", "units", "fit"),
+    "{each("max-loss", "max loss")}{each("", " of bore")}",
+    "fit {each("pin", "dowel pin")} in bore",
+  )
+  typed = each(start, start.upper_ascii(), start.replace(" ", "\t"))
+  file = "units in\n{typed}: {each(".001", "0 to .001", "±.001", "5%")}\nwidth: 2.50"
+  expect refusal(file).starts_with("2: `{typed}` can't name a size")
+}
+
+test "a name that's only like a keyword's line is a size" {
+  name = each("tolerance ring", "fit diameter", "press fit", "hole in lid", "X", "origin.x", "max")
+  expect limits_of(parse("units in\n{name}: 1.0"), name) == "0.95 to 1.05"
+}
