@@ -2,6 +2,7 @@
 
 ## Open questions about the spec
 - **What tolerance do decimal places imply?** The spec doesn't say, and title blocks differ. A drawing can state its own. If it states none for whole numbers or decimals, a figure may vary by half of its last place, so 2.50 is ±0.005. If it states any, even just `tolerance X`, a figure with another number of places is refused. A whole number or a fraction has no decimal places, and is refused unless the drawing gives it a tolerance.
+- **Can a size's name have the word "tolerance" in it?** It can, since `tolerance ring: 1.0` is a real part. So `general tolerance: .001` is a size too, with its own row in the report, and sets no tolerance. Refusing the word would stop that slip, and such parts would need other names.
 - **How much tolerance may be given up when the designer doesn't say?** 10% of each size's whole tolerance, counting both ends together.
 - **Which limits does stock have to fall within?** Stock that's within the drawn limits makes a good part, but a shop that inspects to the converted limits may reject it. So it's listed, and marked if it's outside the converted ones.
 
@@ -21,6 +22,6 @@
 - Both converted limits have the same number of places, and are the widest that have that many.
 - The share that's lost is rounded up to 0.01%. Nothing else in the report is rounded for display.
 - As in ISO 286, a fit whose least clearance is exactly zero is a clearance fit, and one whose most is exactly zero is an interference fit.
-- Names are case-sensitive, and a drawing's can't repeat or be one of its keywords. A fit can't use a name that has the word `in` inside it.
+- Names are case-sensitive, and a drawing's can't repeat. A name is refused, in capitals too, if it's a keyword or reads as a keyword's line: `tolerance X`, `max-loss …`, `fit … in …`, or any name with a word such as `.XX`. A fit can't use a name that has the word `in` inside it.
 - Stock that's exactly on a limit is within it. Matches are in the list's order.
 - Only the first mistake is reported.

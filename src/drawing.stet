@@ -45,14 +45,34 @@ pub spec fn is_drawable(limits: Limits, unit: Unit) -> Bool {
     and limits.high - limits.low >= unit.step(12)
 }
 
-table Keyword | text: Str {
-  units       | "units"
-  max_loss    | "max-loss"
-  tolerance   | "tolerance"
-  fit         | "fit"
+table Keyword | text: Str   | example: Str {
+  units       | "units"     | "units in"
+  max_loss    | "max-loss"  | "max-loss 5%"
+  tolerance   | "tolerance" | "tolerance .XX ±.01"
+  fit         | "fit"       | "fit pin in bore"
 }
 
 fn keyword_of(word: Str) -> Keyword? { Keyword.all.first_where(keyword => keyword.text == word) }
+
+// Returns the keyword whose line was meant, if this name is the start of one. Read as a size,
+// `tolerance .XX: .001` would leave later figures with a tolerance that the designer didn't choose.
+// A name can still begin with a keyword, as `tolerance ring` does.
+fn keyword_meant_by(name: Str) -> Keyword? {
+  lowered = name.lower_ascii()
+  words = lowered.words().list()
+  if words.any(word => implied.parse_form(word) is some(:decimal(places)) and places > 0) {
+    return :tolerance
+  }
+
+  match words {
+    ["units"] => :units
+    ["max-loss", ..] | ["max", "loss", ..] => :max_loss
+    ["tolerance" | "tolerances"] => :tolerance
+    ["tolerance" | "tolerances", form, ..] if implied.parse_form(form) is not none => :tolerance
+    ["fit", ..] if words.size == 1 or words.has("in") => :fit
+    else => none
+  }
+}
 
 pub fn parse(file: Str) -> Drawing {
   // No line is passed over, and neither is a mistake in one.
@@ -152,7 +172,10 @@ fn Drawing.add_dimension(edit self, line: Line, name: Str, text: Str) {
   claim every earlier, dimension in old @dimensions { @dimensions.get(earlier) == dimension }
 
   if name.is_empty() { fail line.mistake("a size needs a name before its colon") }
-  if keyword_of(name) is not none { fail line.mistake("write `{name}` with no colon after it") }
+  if keyword_meant_by(name) is some(keyword) {
+    fail line.mistake("`{name}` can't name a size, so write that line as in `{keyword.example}`")
+  }
+
   if @dimensions.get(name) is some(earlier) {
     fail line.mistake("`{name}` is already on line {earlier.line}")
   }

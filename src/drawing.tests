@@ -42,7 +42,8 @@ test "mistakes in the title block" {
   expect refusal("units in\nmax-loss 1%\nmax-loss 2%")
     == "3: the drawing already has a `max-loss` line"
   expect refusal("units in\na: 1 ±.1\nmax-loss 2%") == "3: this line has to come before the sizes"
-  expect refusal("units in\nmax-loss: 2.5") == "2: write `max-loss` with no colon after it"
+  expect refusal("units in\nmax-loss: 2.5")
+    == "2: `max-loss` can't name a size, so write that line as in `max-loss 5%`"
 }
 
 test "mistakes in a size" {
