@@ -40,3 +40,8 @@ test "mistakes in a list" {
   expect refusal("rod: 1 in ±0.1 mm") == "1: this figure isn't in the same unit as the rest"
   expect refusal("rod: 1 min").starts_with("1: expected a size")
 }
+
+test "a list whose lines end with a carriage return loses no item" {
+  list = "{each("", "// Bar\r")}a: 12.7 mm\rb: 13 mm\r"
+  expect names_within(".500 to .502", list) == ["a"]
+}
