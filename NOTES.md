@@ -24,4 +24,5 @@
 - As in ISO 286, a fit whose least clearance is exactly zero is a clearance fit, and one whose most is exactly zero is an interference fit.
 - Names are case-sensitive, and a drawing's can't repeat. A name is refused, in capitals too, if it's a keyword or reads as a keyword's line: `tolerance X`, `max-loss …`, `fit … in …`, or any name with a word such as `.XX`. A fit can't use a name that has the word `in` inside it.
 - Stock that's exactly on a limit is within it. Matches are in the list's order.
+- A line ends at LF, CR LF, CR, a vertical tab, or U+0085, U+2028 or U+2029.
 - Only the first mistake is reported.
