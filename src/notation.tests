@@ -47,6 +47,11 @@ test "what could mean two things is refused" {
   expect parsed(each("1 .002 -.001", "1,5", "1,000")) fails :not_a_size
 }
 
+test "one number isn't read as two" {
+  expect parsed(each("2.3/8", ".499/500")) fails _
+  expect parsed("2 000 -0.5", :millimeter) fails _
+}
+
 test "other mistakes" {
   expect parsed(
     each("", ".", "5.", "-1", "1e3", "1 ±", "1 ±.1 max", "1.2.3", "1 to")
