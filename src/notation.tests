@@ -52,6 +52,36 @@ test "one number isn't read as two" {
   expect parsed("2 000 -0.5", :millimeter) fails _
 }
 
+type Whole = Int where 1 <= it <= 999
+type SixtyFourths = Int where 1 <= it <= 63
+type Thousandths = Int where 0 <= it <= 999
+
+// Whatever follows it, another way to write a size has to mean the same as the plain way, if it's
+// read at all.
+fn expect_same_or_refused(other: Str, plain: Str, unit: Unit) {
+  rest = each("", " {unit.symbol}", " ±.5", " +.5", " -.5", " +.5 -0", "/-.5", " to 5000", " 0")
+  size = parse_size("{other}{rest}", unit) catch _ { return }
+  expect parse_size("{plain}{rest}", unit) == size
+}
+
+test "a mixed number is never misread" (whole: Whole, part: SixtyFourths) {
+  joint = each("-", ".", ". ", ",", "_", "·", "\t", "\u{a0}")
+  fraction = "{part}{each("/", " / ")}64"
+  expect_same_or_refused("{whole}{joint}{fraction}", "{whole} {part}/64", :inch)
+}
+
+test "a limit in inches that's cut short is never misread" (one: Thousandths, other: Thousandths) {
+  whole = each("", "0", "12")
+  first = "{whole}.{one.zero_pad(3)}{each("/", " / ", "-")}"
+  expect_same_or_refused("{first}{other.zero_pad(3)}", "{first}{whole}.{other.zero_pad(3)}", :inch)
+}
+
+test "thousands are never misread" (thousands: Whole, units: Thousandths) {
+  rest = "{each(0, units).zero_pad(3)}{each("", ".0", ".5", "000")}"
+  joint = each(" ", ",", "'", "\u{a0}", "\u{202f}")
+  expect_same_or_refused("{thousands}{joint}{rest}", "{thousands}{rest}", :millimeter)
+}
+
 test "other mistakes" {
   expect parsed(
     each("", ".", "5.", "-1", "1e3", "1 ±", "1 ±.1 max", "1.2.3", "1 to")
