@@ -16,6 +16,8 @@ pub table Problem | message: Str {
   metric_fraction | "fractions are for inches, so write limits as in 15 to 16"
   improper        | "a fraction has to be less than 1, as in 1 1/2, so write limits as in 2 to 3"
   spaced_fraction | "write a fraction with no spaces, as in 1/2, or limits as in 1 to 2"
+  slashed_whole   | "write a mixed number as in 2 3/8, or both limits in full, as in .998/1.000"
+  grouped_digits  | "write a figure with no spaces between its digits, as in 2000"
   too_many_places | "a figure has to be exact in {max_written_places} decimal places"
   too_large       | "this size is too large"
   negative        | "the lower limit is below zero"
@@ -87,6 +89,9 @@ fn read_limits(edit input: Scanner, first: Figure, unit: Unit) -> Limits {
   if input.eat_token("/") {
     second = read_figure(edit input, unit)
     if first.form == :decimal(0) and second.form == :decimal(0) { fail Problem.spaced_fraction }
+
+    // In inches, 2.3/8 may mean 2 3/8, and .499/500 may mean .499/.500.
+    if unit == :inch and second.form == :decimal(0) { fail Problem.slashed_whole }
     return between(nominal, second.length)
   }
 
@@ -125,7 +130,8 @@ fn read_deviation(edit input: Scanner, unit: Unit) -> i128 {
   if input.eat_token("+") { return read_figure(edit input, unit).length }
   if input.eat_token("-") or input.eat_token("−") { return -read_figure(edit input, unit).length }
 
-  // Only a zero may go without a sign, as in 12 0 -0.043.
+  // Only a zero may go without a sign, as in 12 0 -0.043. The 000 of 2 000 isn't one.
+  if input.eat_token("00") { fail Problem.grouped_digits }
   if read_figure(edit input, unit).length != 0 { fail Problem.not_a_size }
   0
 }

@@ -1,3 +1,5 @@
+import sim
+
 // Writes a size's limits, or its one figure, to six places and without the zeros at the end.
 fn parsed(text: Str, unit: Unit = :inch) -> Text {
   match parse_size(text, unit) {
@@ -28,6 +30,7 @@ test "plus or minus" {
 
 test "two deviations, in either order" {
   expect parsed(each(".375 +.004 -.001", ".375 −.001 +.004", "3/8+.004/-.001")) == "0.374 to 0.379"
+  expect parsed(each(".375 .000 +.004", ".375 +.004/0.000")) == "0.375 to 0.379"
   expect parsed(".375 +.003 +.001") == "0.376 to 0.378"
   expect parsed(each("1 +0 -1/64", "1+0-1/64", "1 -1/64/+0", "1 0/-1/64")) == "0.984375 to 1"
   expect parsed(each("12 0 -0.043", "12 0/-0.043", "12 -0.043/0"), :millimeter) == "11.957 to 12"
@@ -36,11 +39,12 @@ test "two deviations, in either order" {
 test "two limits, in either order" {
   expect parsed(each(".500 to .502", ".502 to 1/2", ".502/.500", ".5 / .502")) == "0.5 to 0.502"
   expect parsed(each("10/10.2", "10.2/10"), :millimeter) == "10 to 10.2"
+  expect parsed(each(".998/1.000", "1/.998", ".998 to 1")) == "0.998 to 1"
   expect parsed("0 to .03") == "0 to 0.03"
 }
 
 test "what could mean two things is refused" {
-  expect parsed(each(".500-.502", ".500 +.002", "1-1/64 +0")) fails :one_deviation
+  expect parsed(each(".500-.502", ".500-502", ".500 +.002", "1-1/64 +0")) fails :one_deviation
   expect parsed("15/16", :millimeter) fails :metric_fraction
   expect parsed(each("3/2", "2/2", "1/0", "1 3/2")) fails :improper
   expect parsed(each("1 / 2", "1/ 2", "1 /2")) fails :spaced_fraction
@@ -48,37 +52,41 @@ test "what could mean two things is refused" {
 }
 
 test "one number isn't read as two" {
-  expect parsed(each("2.3/8", ".499/500")) fails _
-  expect parsed("2 000 -0.5", :millimeter) fails _
+  expect parsed(each("2.3/8", ".499/500", "1/2/4")) fails :slashed_whole
+  expect parsed("2 000 -0.5", :millimeter) fails :grouped_digits
 }
 
 type Whole = Int where 1 <= it <= 999
 type SixtyFourths = Int where 1 <= it <= 63
 type Thousandths = Int where 0 <= it <= 999
 
+fn reading(text: Str, unit: Unit) -> Written? {
+  parse_size(text, unit) catch _ { return none }
+}
+
 // Whatever follows it, another way to write a size has to mean the same as the plain way, if it's
 // read at all.
 fn expect_same_or_refused(other: Str, plain: Str, unit: Unit) {
   rest = each("", " {unit.symbol}", " ±.5", " +.5", " -.5", " +.5 -0", "/-.5", " to 5000", " 0")
-  size = parse_size("{other}{rest}", unit) catch _ { return }
-  expect parse_size("{plain}{rest}", unit) == size
+  size = reading("{other}{rest}", unit)
+  expect size is none or size == reading("{plain}{rest}", unit)
 }
 
 test "a mixed number is never misread" (whole: Whole, part: SixtyFourths) {
-  joint = each("-", ".", ". ", ",", "_", "·", "\t", "\u{a0}")
-  fraction = "{part}{each("/", " / ")}64"
+  joint = sim.one_of(["-", ".", ". ", ",", "_", "·", "\t", "\u{a0}"])
+  fraction = "{part}{sim.one_of(["/", " / "])}64"
   expect_same_or_refused("{whole}{joint}{fraction}", "{whole} {part}/64", :inch)
 }
 
 test "a limit in inches that's cut short is never misread" (one: Thousandths, other: Thousandths) {
-  whole = each("", "0", "12")
-  first = "{whole}.{one.zero_pad(3)}{each("/", " / ", "-")}"
+  whole = sim.one_of(["", "0", "12"])
+  first = "{whole}.{one.zero_pad(3)}{sim.one_of(["/", " / "])}"
   expect_same_or_refused("{first}{other.zero_pad(3)}", "{first}{whole}.{other.zero_pad(3)}", :inch)
 }
 
 test "thousands are never misread" (thousands: Whole, units: Thousandths) {
-  rest = "{each(0, units).zero_pad(3)}{each("", ".0", ".5", "000")}"
-  joint = each(" ", ",", "'", "\u{a0}", "\u{202f}")
+  rest = "{sim.one_of([0, units]).zero_pad(3)}{sim.one_of(["", ".0", ".5", "000"])}"
+  joint = sim.one_of([" ", ",", "'", "\u{a0}", "\u{202f}"])
   expect_same_or_refused("{thousands}{joint}{rest}", "{thousands}{rest}", :millimeter)
 }
 
