@@ -83,6 +83,18 @@ test "clearances before and after converting" with scenarios {
   })
 }
 
+test "the clearances of a drawing in millimeters are headed with the right units" with scenarios {
+  with_tool(() => {
+    input = "units mm\nbore: 25.4 to 25.654\npin: 24.892 to 25.146\nfit pin in bore"
+    expect run_command("", input: input).stdout.cut_text("\n\n").1 == """
+      Clearances, which are negative where the parts interfere
+      Shaft  Hole  As drawn (mm)   Converted (in)  Fit
+      pin    bore  0.254 to 0.762  0.01 to 0.03    clearance
+
+      """
+  })
+}
+
 test "stock is listed for each size, with any cautions" with scenarios {
   with_tool(() => {
     write_file(
