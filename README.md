@@ -31,7 +31,7 @@ With no file, it reads standard input:
 
     printf 'units mm\nbore: 20 +0.021 0\n' | tmp/main --max-loss 5%
 
-It exits with 1 for a mistake in a file, and names the line. It exits with 2 for a wrong option or a file that can't be read, and with 3 if the output couldn't be written.
+It exits with 1 for a mistake in a file, and names the line. It exits with 2 for a wrong option or a file that can't be read, and with 3 if the output couldn't be written. A closed pipe ends it quietly with 141.
 
 ## Writing a drawing
 A drawing is UTF-8 text. It begins with `units in` or `units mm`, then has the rest of its title block, and then its sizes and fits. This is samples/bracket.txt:
@@ -75,7 +75,7 @@ The proofs begin with the sizes, fits and stock as they were read, and end with 
 **Fits**
 - Every fit is worked out from the hole and the shaft that it names, and its clearance stays within its drawn range.
 - A clearance fit stays a clearance fit, and an interference fit stays an interference fit.
-- A fit is called `clearance` if no good shaft is larger than a good hole. Otherwise it's `transition` if some are smaller, and `interference` if none is.
+- A fit is called `clearance` if no shaft that's made to the converted limits is larger than such a hole. Otherwise it's `transition` if some are smaller, and `interference` if none is. If the drawn limits give another kind, it's marked `(drawn as transition)`.
 
 **The report**
 - It has a row for each size and each fit, in the drawing's order. The digits of each limit and clearance read back as exactly that length.
@@ -83,11 +83,11 @@ The proofs begin with the sizes, fits and stock as they were read, and end with 
 - A run that succeeds prints the whole report. If a mistake is found in either file, there's no report.
 
 **Parts of reading**
-- A decimal of up to 38 digits, or a fraction, becomes a length with no rounding or is refused. Picking out its digits is only tested.
-- A figure with no tolerance beside it gets the title block's for its form, or half of its last place, or is refused, as "Implied tolerances" says above. Reading the title block's lines is only tested.
+- The arithmetic that turns a decimal of up to 38 digits, or a fraction, into a length never rounds. Picking out the digits, and passing the length on as the size's figure or limit, are only tested.
+- A figure with no tolerance beside it gets the title block's for its form, or half of its last place, or is refused, as "Implied tolerances" says above. Telling which form a figure has and whether a tolerance is beside it, and reading the title block's lines, are only tested.
 
 ## What's only tested
-- **Reading the notation:** lines and comments, units, mixed numbers, deviations, percentages, and which of a fit's names is the shaft. So it's only tested that a well-written file is accepted, and that a mistake is found and named.
+- **Reading the notation:** lines and comments, telling a size from a keyword's line, units, mixed numbers, deviations, percentages, and which of a fit's names is the shaft. So it's only tested that a well-written file is accepted, and that a mistake is found and named.
 - **The rest of the report:** its titles and headings, the As drawn, Lost and Allowed columns of the sizes, and laying the cells out as tables.
 - **The command:** reading the files that it names, its messages and its exit codes.
 
