@@ -202,3 +202,14 @@ test "a drawing with any one byte changed is reported or refused, without a pani
 
   expect report.text(converted, stock.parse(sample_stock.utf8_lossy())).starts_with("Sizes")
 }
+
+test "a general tolerance isn't taken for a size" with scenarios {
+  with_tool(() => {
+    write_file("part.txt", "units in\nGeneral Tolerance: .001\nbore: 2.50\n")
+    expect run_command("part.txt") == refused(
+      1,
+      "part.txt:2: `General Tolerance` can't name a size, "
+        + "so write that line as in `tolerance .XX ±.01`",
+    )
+  })
+}
