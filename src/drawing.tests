@@ -1,3 +1,5 @@
+import sim
+
 fn limits_of(drawing: Drawing, name: Str) -> Text {
   dimension = drawing.dimensions.get(name) else return "missing"
   low = drawing.unit.figure(dimension.limits.low, 6).without_trailing_zeros()
@@ -146,5 +148,21 @@ test "however a keyword's line is mistyped with a colon, it's refused and not lo
 
 test "a name that's only like a keyword's line is a size" {
   name = each("tolerance ring", "fit diameter", "press fit", "hole in lid", "X", "origin.x", "max")
+  expect limits_of(parse("units in\n{name}: 1.0"), name) == "0.95 to 1.05"
+}
+
+type Word = general | unless | noted | ring | tol | intolerance | toleranced
+
+test "a name that ends with `tolerance` is refused, whatever comes before" (words: List<Word>) {
+  start = words.map(word => "{word.name}{sim.one_of([" ", "  ", "\t", "\u{a0}"])}").join("")
+  name = "{start}{sim.one_of(["tolerance", "tolerances", "Tolerance", "TOLERANCES"])}"
+  figure = sim.one_of([".001", "0 to .001", "±.001", "1/64"])
+  file = "units {sim.one_of(["in", "mm"])}\n{name}{sim.one_of([":", " : "])}{figure}\nbore: 2.50"
+  expect refusal(file)
+    == "2: `{name}` can't name a size, so write that line as in `tolerance .XX ±.01`"
+}
+
+test "a name that ends with another word is a size" (last: Word) {
+  name = "{each("", "general ", "tolerance ", "close tolerance ")}{last.name}"
   expect limits_of(parse("units in\n{name}: 1.0"), name) == "0.95 to 1.05"
 }
