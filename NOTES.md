@@ -2,7 +2,6 @@
 
 ## Open questions about the spec
 - **What tolerance do decimal places imply?** The spec doesn't say, and title blocks differ. A drawing can state its own. If it states none for whole numbers or decimals, a figure may vary by half of its last place, so 2.50 is ±0.005. If it states any, even just `tolerance X`, a figure with another number of places is refused. A whole number or a fraction has no decimal places, and is refused unless the drawing gives it a tolerance.
-- **Can a size's name have the word "tolerance" in it?** It can, since `tolerance ring: 1.0` is a real part. So `general tolerance: .001` is a size too, with its own row in the report, and sets no tolerance. Refusing the word would stop that slip, and such parts would need other names.
 - **May a limit in millimeters be a whole number after a slash?** It may, since metric drawings drop zeros, as in `24.98/25`. So `24.95/98` is read as 24.95 to 98, and not as short for 24.98. The alternative is to refuse both, as in inches.
 - **How much tolerance may be given up when the designer doesn't say?** 10% of each size's whole tolerance, counting both ends together.
 - **Which limits does stock have to fall within?** Stock that's within the drawn limits makes a good part, but a shop that inspects to the converted limits may reject it. So it's listed, and marked if it's outside the converted ones.
@@ -25,7 +24,7 @@
 - Both converted limits have the same number of places, and are the widest that have that many.
 - The share that's lost is rounded up to 0.01%. Nothing else in the report is rounded for display.
 - As in ISO 286, a fit whose least clearance is exactly zero is a clearance fit, and one whose most is exactly zero is an interference fit.
-- Names are case-sensitive, and a drawing's can't repeat. A name is refused, in capitals too, if it's a keyword or reads as a keyword's line: `tolerance X`, `max-loss …`, `fit … in …`, or any name with a word such as `.XX`. A fit can't use a name that has the word `in` inside it.
+- Names are case-sensitive, and a drawing's can't repeat. A name is refused, in capitals too, if it's a keyword or reads as a keyword's line: `tolerance X`, `max-loss …`, `fit … in …`, any name with a word such as `.XX`, or one whose last word is `tolerance` or `tolerances`. A no-break space separates those words too. A fit can't use a name that has the word `in` inside it.
 - Stock that's exactly on a limit is within it. Matches are in the list's order.
 - `//` begins a comment wherever it is, so `.5010//.5000` is just .5010.
 - A line ends at LF, CR LF, CR, a vertical tab, or U+0085, U+2028 or U+2029.

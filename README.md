@@ -60,6 +60,7 @@ fit pin in bore
 | two limits, in either order | `.4985 to .4995` or `.5010/.5000` |
 
 - **Implied tolerances** come from the `tolerance` lines, for `X`, `.X`, `.XX` and so on, and for `fraction`. If the drawing has none for `X` or for decimals, a decimal may vary by half of its last place, so 2.50 is ±0.005. Any other size without a tolerance is refused.
+- **A general tolerance** needs those lines too. A size whose name ends with the word `tolerance` or `tolerances` is refused, as `General Tolerance: .001` is, while `tolerance ring` is a size. Other wordings aren't caught: `general tol: .001` is a size, with its own row in the report, and sets no tolerance.
 - **`max-loss`** is how much of a tolerance the conversion may give up. A size's own figure comes first, then `--max-loss`, then the drawing's, and then 10%. Millimeters seldom have exact inches, so 0% may be refused in that direction.
 - **`fit SHAFT in HOLE`** pairs two sizes from the lines above it.
 - **A stock list** has a line such as `ground rod: 12 +0 -0.011 mm` for each item, in either unit. An item matches if all of its tolerance is within the drawn limits. The report notes one that's outside the narrower converted limits, or that lists no tolerance. Only sizes are compared, so a drill can match a pin.

@@ -1,6 +1,7 @@
 // Reads a drawing: its title block, and then its sizes and fits.
 part proofs/drawable
 
+import unicode
 import ./conversion { Limits, Loss }
 import ./implied { Tolerances }
 import ./length { Length, Unit, is_exact }
@@ -54,12 +55,12 @@ table Keyword | text: Str   | example: Str {
 
 fn keyword_of(word: Str) -> Keyword? { Keyword.all.first_where(keyword => keyword.text == word) }
 
-// Returns the keyword whose line was meant, if this name is the start of one. Read as a size,
+// Returns the keyword whose line was meant, if this name reads like one. Read as a size,
 // `tolerance .XX: .001` would leave later figures with a tolerance that the designer didn't choose.
 // A name can still begin with a keyword, as `tolerance ring` does.
 fn keyword_meant_by(name: Str) -> Keyword? {
   lowered = name.lower_ascii()
-  words = lowered.words().list()
+  words = unicode.words(lowered)
   if words.any(word => implied.parse_form(word) is some(:decimal(places)) and places > 0) {
     return :tolerance
   }
@@ -67,9 +68,9 @@ fn keyword_meant_by(name: Str) -> Keyword? {
   match words {
     ["units"] => :units
     ["max-loss", ..] | ["max", "loss", ..] => :max_loss
-    ["tolerance" | "tolerances"] => :tolerance
     ["tolerance" | "tolerances", form, ..] if implied.parse_form(form) is not none => :tolerance
     ["fit", ..] if words.size == 1 or words.has("in") => :fit
+    [.., "tolerance" | "tolerances"] => :tolerance
     else => none
   }
 }
