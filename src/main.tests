@@ -213,3 +213,13 @@ test "a general tolerance isn't taken for a size" with scenarios {
     )
   })
 }
+
+test "a shortened limit in millimeters is refused, in either kind of file" with scenarios {
+  with_tool(() => {
+    advice = "write both limits in full, as in 24.95/24.98, 24.98/25.00 or 24.98 to 25"
+    write_file("part.txt", "units mm\nwidth: 40 ±0.2\nbore: 24.95/98\n")
+    expect run_command("part.txt") == refused(1, "part.txt:3: {advice}")
+    write_file("pins.txt", "// dowels\npin: 9.98/10 mm\n")
+    expect run_command("plate --stock pins.txt") == refused(1, "pins.txt:2: {advice}")
+  })
+}
