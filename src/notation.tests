@@ -78,10 +78,16 @@ test "a mixed number is never misread" (whole: Whole, part: SixtyFourths) {
   expect_same_or_refused("{whole}{joint}{fraction}", "{whole} {part}/64", :inch)
 }
 
-test "a limit in inches that's cut short is never misread" (one: Thousandths, other: Thousandths) {
+test "a limit that's cut short is never misread" (
+  unit: Unit,
+  one: Thousandths,
+  other: Thousandths,
+) {
   whole = sim.one_of(["", "0", "12"])
-  first = "{whole}.{one.zero_pad(3)}{sim.one_of(["/", " / "])}"
-  expect_same_or_refused("{first}{other.zero_pad(3)}", "{first}{whole}.{other.zero_pad(3)}", :inch)
+  first = "{whole}.{one.zero_pad(3)}{sim.one_of(["/", " / ", " {unit.symbol}/"])}"
+  decimals = other.zero_pad(3)
+  kept = decimals.last_bytes(sim.one_of([3, 2, 1]))
+  expect_same_or_refused("{first}{kept}", "{first}{whole}.{decimals}", unit)
 }
 
 test "thousands are never misread" (thousands: Whole, units: Thousandths) {
