@@ -2,7 +2,6 @@
 
 ## Open questions about the spec
 - **What tolerance do decimal places imply?** The spec doesn't say, and title blocks differ. A drawing can state its own. If it states none for whole numbers or decimals, a figure may vary by half of its last place, so 2.50 is ±0.005. If it states any, even just `tolerance X`, a figure with another number of places is refused. A whole number or a fraction has no decimal places, and is refused unless the drawing gives it a tolerance.
-- **May a limit in millimeters be a whole number after a slash?** It may, since metric drawings drop zeros, as in `24.98/25`. So `24.95/98` is read as 24.95 to 98, and not as short for 24.98. The alternative is to refuse both, as in inches.
 - **How much tolerance may be given up when the designer doesn't say?** 10% of each size's whole tolerance, counting both ends together.
 - **Which limits does stock have to fall within?** Stock that's within the drawn limits makes a good part, but a shop that inspects to the converted limits may reject it. So it's listed, and marked if it's outside the converted ones.
 - **Can a stock name have a colon in it?** It can, as in `bin 4: bar: .501 in`, so an item's size is what follows its last colon. `rod: .5 in, length: 36 in` is then 36 inches, and matches no half-inch size. The alternative is to refuse a line with two colons.
@@ -19,7 +18,7 @@
 ## Other rules
 - A written figure has to be exact in 12 decimal places, so 1/4096 is read and 1/3 is refused. No length may be over a billion inches. These bounds keep the arithmetic exact.
 - A drawing's size is refused if its tolerance is zero or its lower limit is below zero. `max-loss` runs from 0% to 99.99%.
-- Notation that could mean two things is refused: `.500-.502`, one deviation by itself, `1 / 2`, `3/2`, `2 000`, any fraction in millimeters (so write `100 +1/0` as `100 +1 0`), and a limit in inches that's a whole number after a slash, as in `2.3/8` or `.499/500`. MAX, MIN, angles and ISO classes such as H7 aren't read.
+- Notation that could mean two things is refused: `.500-.502`, one deviation by itself, `1 / 2`, `3/2`, `2 000`, any fraction in millimeters (so write `100 +1/0` as `100 +1 0`), and a limit in either unit that's a whole number after a slash, as in `2.3/8`, `.499/500` or `24.95/98`. MAX, MIN, angles and ISO classes such as H7 aren't read.
 - A size may begin with Ø, and a figure may end with its unit, which has to be the drawing's.
 - Both converted limits have the same number of places, and are the widest that have that many.
 - The share that's lost is rounded up to 0.01%. Nothing else in the report is rounded for display.

@@ -17,6 +17,7 @@ pub table Problem | message: Str {
   improper        | "a fraction has to be less than 1, as in 1 1/2, so write limits as in 2 to 3"
   spaced_fraction | "write a fraction with no spaces, as in 1/2, or limits as in 1 to 2"
   slashed_whole   | "write a mixed number as in 2 3/8, or both limits in full, as in .998/1.000"
+  shortened_limit | "write both limits in full, as in 24.95/24.98, 24.98/25.00 or 24.98 to 25"
   grouped_digits  | "write a figure with no spaces between its digits, as in 2000"
   too_many_places | "a figure has to be exact in {max_written_places} decimal places"
   too_large       | "this size is too large"
@@ -90,8 +91,11 @@ fn read_limits(edit input: Scanner, first: Figure, unit: Unit) -> Limits {
     second = read_figure(edit input, unit)
     if first.form == :decimal(0) and second.form == :decimal(0) { fail Problem.spaced_fraction }
 
-    // In inches, 2.3/8 may mean 2 3/8, and .499/500 may mean .499/.500.
-    if unit == :inch and second.form == :decimal(0) { fail Problem.slashed_whole }
+    // 24.95/98 may mean 24.95/24.98, and in inches 2.3/8 may mean 2 3/8.
+    if second.form == :decimal(0) {
+      fail if unit == :inch { Problem.slashed_whole } else { Problem.shortened_limit }
+    }
+
     return between(nominal, second.length)
   }
 

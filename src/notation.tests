@@ -38,7 +38,7 @@ test "two deviations, in either order" {
 
 test "two limits, in either order" {
   expect parsed(each(".500 to .502", ".502 to 1/2", ".502/.500", ".5 / .502")) == "0.5 to 0.502"
-  expect parsed(each("10/10.2", "10.2/10"), :millimeter) == "10 to 10.2"
+  expect parsed(each("10/10.2", "10.2/10.0", "10.2 to 10"), :millimeter) == "10 to 10.2"
   expect parsed(each(".998/1.000", "1/.998", ".998 to 1")) == "0.998 to 1"
   expect parsed("0 to .03") == "0 to 0.03"
 }
@@ -53,6 +53,7 @@ test "what could mean two things is refused" {
 
 test "one number isn't read as two" {
   expect parsed(each("2.3/8", ".499/500", "1/2/4")) fails :slashed_whole
+  expect parsed(each("24.95/98", "10.2/10"), :millimeter) fails :shortened_limit
   expect parsed("2 000 -0.5", :millimeter) fails :grouped_digits
 }
 
