@@ -223,3 +223,46 @@ test "a shortened limit in millimeters is refused, in either kind of file" with 
     expect run_command("plate --stock pins.txt") == refused(1, "pins.txt:2: {advice}")
   })
 }
+
+test "every stock list is searched, and an item that's listed twice is shown twice" with scenarios {
+  with_tool(() => {
+    write_file("part.txt", "units in\nbore: .500\nslot: .375 ±.002\npin: .250\n")
+    write_file("bar.txt", "rod: .5 ±.0002 in // bin: 4\n12.7 drill: 12.7 mm")
+    write_file("drills.txt", "12.7 drill: 12.7 mm\n9.5 drill: 9.5 mm\n")
+    expect run_command("part.txt --stock bar.txt --stock drills.txt") == printed("""
+      Sizes, from inches to millimeters
+      Size  As drawn                Limits (in)       Limits (mm)        Lost  Allowed
+      bore  .500 (implied ±0.0005)  0.4995 to 0.5005  12.688 to 12.712  5.52%      10%
+      slot  .375 ±.002              0.373 to 0.377    9.475 to 9.575    1.58%      10%
+      pin   .250 (implied ±0.0005)  0.2495 to 0.2505  6.338 to 6.362    5.52%      10%
+
+      Stock within the drawn limits
+      Size  Stock       Listed as     Note
+      bore  rod         .5 ±.0002 in
+      bore  12.7 drill  12.7 mm       no tolerance listed
+      bore  12.7 drill  12.7 mm       no tolerance listed
+      slot  9.5 drill   9.5 mm        no tolerance listed
+      pin   (none)
+      """)
+  })
+}
+
+test "the drawing is checked first, and then each stock list in order" with scenarios {
+  with_tool(() => {
+    write_file("part.txt", "units in\nbore: .500\n")
+    write_file("bar.txt", "rod: .5 in\n")
+    write_file("pins.txt", "// dowels\npin: 9.98/10 mm\n")
+    write_file("drills.txt", "drill\n")
+    in_pins = refused(
+      1,
+      "pins.txt:2: write both limits in full, as in 24.95/24.98, 24.98/25.00 or 24.98 to 25",
+    )
+
+    expect run_command("part.txt --stock bar.txt --stock pins.txt --stock drills.txt") == in_pins
+    expect run_command("part.txt --stock pins.txt --stock x") == in_pins
+    expect run_command("part.txt --stock x --stock pins.txt")
+      == refused(2, "\"x\": no such file or folder")
+    expect run_command("--stock pins.txt --stock x", input: "units in")
+      == refused(1, "standard input:1: the drawing has no sizes")
+  })
+}
