@@ -1,4 +1,5 @@
 // These tests run the real main on a simulated machine.
+import sim
 import server/scenarios { CommandResult, run_command, start_command, write_file }
 
 const plate = "units in\nwidth: 2.50 ±.01\nslot: 3/8 +1/64 -0, max-loss 0%\n"
@@ -264,5 +265,32 @@ test "the drawing is checked first, and then each stock list in order" with scen
       == refused(2, "\"x\": no such file or folder")
     expect run_command("--stock pins.txt --stock x", input: "units in")
       == refused(1, "standard input:1: the drawing has no sizes")
+  })
+}
+
+table StockLine | text: Str {
+  for_width     | "flat: 63.5 ±0.05 mm"
+  also_width    | "bar: 2 1/2 in"
+  for_slot      | "drill: 9.6 mm"
+  for_neither   | "wire: 1 mm"
+  comment       | "// Bar"
+}
+
+type StockLists = List<List<StockLine>> where 1 <= it.size <= 4
+
+test "several stock lists give the same report as one" (lists: StockLists) with scenarios {
+  with_tool(() => {
+    var command = "plate", whole = ""
+    for index, list in lists {
+      text = list.map(line => line.text).join("\n")
+      write_file("list{index}", "{sim.one_of(["", "\u{feff}"])}{text}{sim.one_of(["", "\n"])}")
+      command.add(" --stock list{index}")
+      whole.add("{text}\n")
+    }
+
+    write_file("whole", whole)
+    expected = run_command("plate --stock whole")
+    expect expected.stdout.contains("Stock within the drawn limits")
+    expect run_command(command) == expected
   })
 }

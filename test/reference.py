@@ -102,11 +102,14 @@ def run(lines, options):
 
 
 def report(lines, options, stock):
-    """Runs the program, and returns the rows of its three tables."""
-    with open("stock", "w", encoding="utf-8") as file:
-        for name, (written, _, _) in stock.items():
-            print(f"{name}: {written}", file=file)
-    result = run(lines, [*options, "--stock", "stock"])
+    """Runs the program with the stock cut into lists, and returns the rows of its three tables."""
+    items = [f"{name}: {written}\n" for name, (written, _, _) in stock.items()]
+    cuts = sorted(rng.choices(range(len(items) + 1), k=rng.randint(0, 3)))
+    for n, (start, end) in enumerate(zip([0, *cuts], [*cuts, len(items)])):
+        with open(f"stock{n}", "w", encoding="utf-8") as file:
+            file.writelines(items[start:end])
+        options = [*options, "--stock", f"stock{n}"]
+    result = run(lines, options)
     assert (result.returncode, result.stderr) == (0, ""), result.stderr
     tables = [table.splitlines()[2:] for table in result.stdout.split("\n\n")]
     return [[re.split("  +", row) for row in table] for table in tables]
