@@ -5,14 +5,13 @@
 - **How much tolerance may be given up when the designer doesn't say?** 10% of each size's whole tolerance, counting both ends together.
 - **Which limits does stock have to fall within?** Stock that's within the drawn limits makes a good part, but a shop that inspects to the converted limits may reject it. So it's listed, and marked if it's outside the converted ones.
 - **Can a stock name have a colon in it?** It can, as in `bin 4: bar: .501 in`, so an item's size is what follows its last colon. `rod: .5 in, length: 36 in` is then 36 inches, and matches no half-inch size. The alternative is to refuse a line with two colons.
-- **Can there be more than one stock list?** No. As with any option that's repeated, the last `--stock` counts, and nothing says that the others weren't read. The alternatives are to refuse that, or to search them all.
 
 ## Rules that must always hold
 1. Any part that's made to the converted limits is also good by my original drawing.
 2. A hole and a shaft that always had clearance still have it, and a press fit stays a press fit.
 3. I never lose more of a tolerance than I allowed, and never all of it.
 4. The converted figures have no more decimal places than that takes.
-5. Stock is listed for a size exactly when all of it falls within the limits.
+5. Stock from every list that I name is listed for a size exactly when all of it falls within the limits.
 6. A figure is read and printed exactly. If a line can't be read exactly, I'm told which, and get no report.
 
 ## Other rules
@@ -24,7 +23,7 @@
 - The share that's lost is rounded up to 0.01%. Nothing else in the report is rounded for display.
 - As in ISO 286, a fit whose least clearance is exactly zero is a clearance fit, and one whose most is exactly zero is an interference fit.
 - Names are case-sensitive, and a drawing's can't repeat. A name is refused, in capitals too, if it's a keyword or reads as a keyword's line: `tolerance X`, `max-loss …`, `fit … in …`, any name with a word such as `.XX`, or one whose last word is `tolerance` or `tolerances`. A no-break space separates those words too. A fit can't use a name that has the word `in` inside it.
-- Stock that's exactly on a limit is within it. Matches are in the list's order.
+- Stock that's exactly on a limit is within it. Matches are in the lists' order.
 - `//` begins a comment wherever it is, so `.5010//.5000` is just .5010.
 - A line ends at LF, CR LF, CR, a vertical tab, or U+0085, U+2028 or U+2029.
-- Only the first mistake is reported.
+- Only the first mistake is reported. The drawing is checked first, and then each stock list in order.

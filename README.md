@@ -62,9 +62,10 @@ fit pin in bore
 - **A limit after a slash** needs its decimal point, in a stock list too. `24.95/98` is refused, and so is `24.98/25`, which is written `24.98/25.00`, `25/24.98` or `24.98 to 25`. A deviation needs none, as in `20 +0.021/0`.
 - **Implied tolerances** come from the `tolerance` lines, for `X`, `.X`, `.XX` and so on, and for `fraction`. If the drawing has none for `X` or for decimals, a decimal may vary by half of its last place, so 2.50 is ±0.005. Any other size without a tolerance is refused.
 - **A general tolerance** needs those lines too. A size whose name ends with the word `tolerance` or `tolerances` is refused, as `General Tolerance: .001` is, while `tolerance ring` is a size. Other wordings aren't caught: `general tol: .001` is a size, with its own row in the report, and sets no tolerance.
-- **`max-loss`** is how much of a tolerance the conversion may give up. A size's own figure comes first, then `--max-loss`, then the drawing's, and then 10%. Millimeters seldom have exact inches, so 0% may be refused in that direction.
+- **`max-loss`** is how much of a tolerance the conversion may give up. A size's own figure comes first, then `--max-loss`, then the drawing's, and then 10%. If `--max-loss` is repeated, the last counts. Millimeters seldom have exact inches, so 0% may be refused in that direction.
 - **`fit SHAFT in HOLE`** pairs two sizes from the lines above it.
 - **A stock list** has a line such as `ground rod: 12 +0 -0.011 mm` for each item, in either unit. An item matches if all of its tolerance is within the drawn limits. The report notes one that's outside the narrower converted limits, or that lists no tolerance. Only sizes are compared, so a drill can match a pin.
+- **Several stock lists,** as in `--stock bar.txt --stock drills.txt`, are searched as if they were one, in the order given. An item that's listed twice is shown twice.
 
 ## What's proved
 The proofs begin with the sizes, fits and stock as they were read, and end with the cells of the report's tables. They measure by an inch of 25.4 mm, and not by the code's own constants.
@@ -82,7 +83,8 @@ The proofs begin with the sizes, fits and stock as they were read, and end with 
 **The report**
 - It has a row for each size and each fit, in the drawing's order. The digits of each limit and clearance read back as exactly that length.
 - A size lists exactly the stock that's wholly within its drawn limits. An item is marked exactly when it's outside the converted limits, and when it has no tolerance.
-- A run that succeeds prints the whole report. If a mistake is found in either file, there's no report.
+- The stock that's searched is all the items that were read from the lists, in the order given, and no list is skipped. Collecting the `--stock` options is only tested.
+- A run that succeeds prints the whole report. If a mistake is found in any file, there's no report.
 
 **Parts of reading**
 - The arithmetic that turns a decimal of up to 38 digits, or a fraction, into a length never rounds. Picking out the digits, and passing the length on as the size's figure or limit, are only tested.
@@ -93,7 +95,7 @@ The proofs begin with the sizes, fits and stock as they were read, and end with 
 - **The rest of the report:** its titles and headings, the As drawn, Lost and Allowed columns of the sizes, and laying the cells out as tables.
 - **The command:** reading the files that it names, its messages and its exit codes.
 
-test/reference.py checks the reports of 42 random drawings of up to 5,000 sizes against Python's exact fractions, so the scripts need python3. The drawings have five kinds of title block, with and without `max-loss` and `--max-loss`. test/run.sh converts one of 200,000 sizes.
+test/reference.py checks the reports of 42 random drawings of up to 5,000 sizes against Python's exact fractions, so the scripts need python3. The drawings have five kinds of title block, with and without `max-loss` and `--max-loss`, and up to four stock lists. test/run.sh converts one of 200,000 sizes.
 
 ## What's checked as it runs
 Each figure is checked as it's printed, so the command would panic sooner than round one. That reading and printing never panic is only tested.

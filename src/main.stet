@@ -1,4 +1,4 @@
-// drawing-limits [DRAWING] [--stock FILE] [--max-loss PERCENT]
+// drawing-limits [DRAWING] [--stock FILE]... [--max-loss PERCENT]
 //
 // Converts a drawing's toleranced sizes between inches and millimeters.
 import cli
@@ -14,9 +14,9 @@ import ./stock { Item }
 
 // Converts a drawing's toleranced sizes from inches to millimeters, or back.
 data Options {
-  drawing: cli.File?,  // the drawing, or standard input if there's none
-  stock: cli.File?,    // a list of stock to match against each size
-  max_loss: Percent?,  // how much of a tolerance may be given up (the drawing's figure, or 10%)
+  drawing: cli.File?,     // the drawing, or standard input if there's none
+  stock: List<cli.File>,  // a list of stock to match against each size
+  max_loss: Percent?,     // how much of a tolerance may be given up (the drawing's figure, or 10%)
 }
 
 Options is cli.Cli {
@@ -56,6 +56,17 @@ fn read_stock(file: cli.File) -> List<Item> {
   stock.parse(source) catch mistake { fail located(mistake, file) }
 }
 
+fn read_all_stock(files: [cli.File]) -> List<Item> {
+  // Each list is read once, in the order given, and all of its items are kept.
+  claim before read_text(file) { file == files.get(stock.parse.calls.size) }
+  claim if succeeds {
+    stock.parse.calls.size == files.size
+      and result == stock.parse.calls.flat_map(call => call.result else [])
+  }
+
+  files.flat_map(file => read_stock(file))
+}
+
 fn run(options: Options) {
   // What's printed is the report of the drawing that was read, under the option that was given.
   claim before sheet.convert(parsed, requested) {
@@ -67,10 +78,10 @@ fn run(options: Options) {
   claim before report.text(shown, _) { last sheet.convert returned made and identical(made, shown) }
 
   claim before report.text(_, items) {
-    if options.stock is none {
+    if options.stock.is_empty() {
       items is none
     } else {
-      last stock.parse returned listed and items == listed
+      last read_all_stock(files) returned listed and files == options.stock and items == listed
     }
   }
 
@@ -78,7 +89,7 @@ fn run(options: Options) {
     last report.text returned text and io.printed() == text.bytes
   }
 
-  // After a mistake in either file, there's no report.
+  // After a mistake in any file, there's no report.
   claim if fails :mistake(_) | :read_failed(_) { io.with_stdout never called }
 
   source = read_text(options.drawing)
@@ -86,7 +97,7 @@ fn run(options: Options) {
     fail located(mistake, options.drawing)
   }
 
-  stock_list = options.stock.map(file => read_stock(file))
+  stock_list = if options.stock.is_empty() { none } else { some(read_all_stock(options.stock)) }
   io.with_stdout(print => print(report.text(converted, stock_list))) catch e {
     fail Failure.write_failed("the output is incomplete: {e.text()}")
   }

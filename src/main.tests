@@ -49,6 +49,8 @@ test "the option overrides the drawing's allowance, but not a size's own" with s
   with_tool(() => {
     input = "units in\nmax-loss 0%\na: 2.50 ±.01\nb: 2.50 ±.01, max-loss 2%"
     expect run_command("", input: input).stdout.contains("63.246 to 63.754")
+    expect run_command("--max-loss 1% --max-loss 50%", input: input)
+      == run_command("--max-loss 50%", input: input)
     expect run_command("--max-loss 50%", input: input) == printed("""
       Sizes, from inches to millimeters
       Size  As drawn   Limits (in)   Limits (mm)       Lost  Allowed
