@@ -296,3 +296,15 @@ test "several stock lists give the same report as one" (lists: StockLists) with 
     expect run_command(command) == expected
   })
 }
+
+test "a stock item's length isn't taken for its size" with scenarios {
+  with_tool(() => {
+    write_file("part.txt", "units in\nbore: .500\n")
+    write_file("bar.txt", "flat: .25 in\nrod: .5 in, length: 36 in\n")
+    expect run_command("part.txt --stock bar.txt") == refused(
+      1,
+      "bar.txt:2: an item has just one colon, "
+        + "so put the rest in a comment, as in `rod: .5 in // length: 36 in`",
+    )
+  })
+}
