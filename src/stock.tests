@@ -1,3 +1,4 @@
+import sim
 import ./length { Unit }
 
 fn names_within(size: Str, list: Str) -> List<Text> {
@@ -44,4 +45,24 @@ test "mistakes in a list" {
 test "a list whose lines end with a carriage return loses no item" {
   list = "{each("", "// Bar\r")}a: 12.7 mm\rb: 13 mm\r"
   expect names_within(".500 to .502", list) == ["a"]
+}
+
+table Detail | text: Str {
+  length     | "length: 36 in"
+  width      | "width:20 ±0.1 mm"
+  bin        | "bin: 4"
+  ratio      | "taper 1:50"
+}
+
+type Details = List<Detail> where it.size > 0
+
+// Nothing says which of a line's labeled figures is the size, wherever it comes among them.
+test "an item's other details are refused unless they're in a comment" (details: Details) {
+  item = "rod: {sim.one_of([".5 in", "12.7 ±0.01 mm"])}"
+  var fields: List<Text> = details.map(detail => detail.text)
+  joint = sim.one_of([", ", "; ", " ", "\t", ": "])
+  expect names_within(".499 to .501", "{item} // {fields.join(joint)}") == ["rod"]
+
+  fields.insert(Sim.below(fields.size + 1), item)
+  expect refusal("flat: .25 in\n{fields.join(joint)}").starts_with("2: an item has just one colon")
 }
