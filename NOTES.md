@@ -4,7 +4,6 @@
 - **What tolerance do decimal places imply?** The spec doesn't say, and title blocks differ. A drawing can state its own. If it states none for whole numbers or decimals, a figure may vary by half of its last place, so 2.50 is ±0.005. If it states any, even just `tolerance X`, a figure with another number of places is refused. A whole number or a fraction has no decimal places, and is refused unless the drawing gives it a tolerance.
 - **How much tolerance may be given up when the designer doesn't say?** 10% of each size's whole tolerance, counting both ends together.
 - **Which limits does stock have to fall within?** Stock that's within the drawn limits makes a good part, but a shop that inspects to the converted limits may reject it. So it's listed, and marked if it's outside the converted ones.
-- **Can a stock name have a colon in it?** It can, as in `bin 4: bar: .501 in`, so an item's size is what follows its last colon. `rod: .5 in, length: 36 in` is then 36 inches, and matches no half-inch size. The alternative is to refuse a line with two colons.
 
 ## Rules that must always hold
 1. Any part that's made to the converted limits is also good by my original drawing.

@@ -28,9 +28,16 @@ fn parse_item(line: Line) -> Item {
     }
   }
 
-  (before, after) = line.text.cut_last(':')
+  (before, after) = line.text.cut(':')
   name = before.trim()
   size = after else fail line.mistake("expected an item, as in `ground rod: 12 +0 -0.011 mm`")
+  if size.has(':') {
+    fail line.mistake(
+      "an item has just one colon, "
+        + "so put the rest in a comment, as in `rod: .5 in // length: 36 in`"
+    )
+  }
+
   if name.is_empty() { fail line.mistake("an item needs a name before its colon") }
   unit = notation.unit_named_in(size) else fail line.mistake("`{name}` needs a unit, `in` or `mm`")
 

@@ -27,9 +27,10 @@ test "decimal places imply no tolerance for stock" {
   expect item.limits.low == Unit.millimeter.step(1) * 15
 }
 
-test "an item's name can have a colon, a figure or another unit in it" {
-  expect names_within(".500 to .502", "bin 4: 13 mm bar, turned: .501 in")
-    == ["bin 4: 13 mm bar, turned"]
+test "an item's name can have a figure or another unit in it, but no colon" {
+  expect names_within(".500 to .502", "bin 4, 13 mm bar, turned: .501 in")
+    == ["bin 4, 13 mm bar, turned"]
+  expect refusal("bin 4: 13 mm bar, turned: .501 in").starts_with("1: an item has just one colon")
 }
 
 test "an empty list matches nothing" { expect names_within("0 to 9", "").is_empty() }
