@@ -308,3 +308,33 @@ test "a stock item's length isn't taken for its size" with scenarios {
     )
   })
 }
+
+test "a doubled slash doesn't drop a limit" with scenarios {
+  with_tool(() => {
+    advice = "write one slash between figures, as in .5010/.5000, or a space before a comment's //"
+    write_file("part.txt", "units in\npin: .4985/.4995\nbore: .5010//.5000\n")
+    expect run_command("part.txt") == refused(1, "part.txt:3: {advice}")
+    write_file("pins.txt", "// dowels\npin: 9.98 mm +0.02//0\n")
+    expect run_command("plate --stock pins.txt") == refused(1, "pins.txt:2: {advice}")
+  })
+}
+
+test "what's only like a misreading is still read" with scenarios {
+  with_tool(() => {
+    input = """
+      units mm
+      tolerance ring: 24.98/25.00
+      bore: 25/24.98 // was 25//24.98
+      slot: 24.98 to 25//milled
+      seat: 20 +0.021/0
+      """
+    expect run_command("", input: input) == printed("""
+      Sizes, from millimeters to inches
+      Size            As drawn     Limits (mm)       Limits (in)          Lost  Allowed
+      tolerance ring  24.98/25.00  24.98 to 25.00    0.98347 to 0.98425  0.94%      10%
+      bore            25/24.98     24.98 to 25.00    0.98347 to 0.98425  0.94%      10%
+      slot            24.98 to 25  24.98 to 25.00    0.98347 to 0.98425  0.94%      10%
+      seat            20 +0.021/0  20.000 to 20.021  0.78741 to 0.78822  2.03%      10%
+      """)
+  })
+}
