@@ -166,3 +166,27 @@ test "a name that ends with another word is a size" (last: Word) {
   name = "{each("", "general ", "tolerance ", "close tolerance ")}{last.name}"
   expect limits_of(parse("units in\n{name}: 1.0"), name) == "0.95 to 1.05"
 }
+
+test "no line is cut short by doubling a slash between two figures" {
+  line = each(
+    "a: .5010/.5000",
+    "a: 1.002/0.998, max-loss 2%",
+    "a: 2.50 ±1/64",
+    "a: 1 1/2 +1/32 -1/64",
+    "a: .375 +.003 +1/64",
+    "a: .375 +.004/.000",
+    "1/2 bore: .500",
+    "tolerance fraction ±1/64",
+  )
+  comment = each("", " // reamed")
+  expect refusal("units in\n{line}{comment}\nb: 1.0") == "accepted"
+  for at in line.bytes.find_all_bytes("/") {
+    expect refusal("units in\n{line[..at]}/{line[at..]}{comment}\nb: 1.0")
+      .starts_with("2: write one slash")
+  }
+}
+
+test "a doubled slash is reported only if it's the first mistake" {
+  expect refusal("units in\na: 1 ±0\nb: .5//.4") == "2: `a` has a tolerance of zero"
+  expect refusal("units in\nb: .5//.4\na: 1 ±0").starts_with("2: write one slash")
+}

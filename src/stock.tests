@@ -67,3 +67,16 @@ test "an item's other details are refused unless they're in a comment" (details:
   fields.insert(Sim.below(fields.size + 1), item)
   expect refusal("flat: .25 in\n{fields.join(joint)}").starts_with("2: an item has just one colon")
 }
+
+test "a `//` begins a comment unless it's between two figures" {
+  before =
+    each("", "// 1", "rod: 1 in ±0", "rod: 1 in ±.9", "rod: 1 in ±.1 ", "rod: 1 in", "a: 1\"")
+  after = each("", "0", "9 in", ".5", ".", " 5", "/5", "-.1", "Ø5", "was 1//2")
+  file = "bar: 2 in\n{before}//{after}"
+  if before is "rod: 1 in ±0" | "rod: 1 in ±.9" and after is "0" | "9 in" | ".5" | "." {
+    expect refusal(file).starts_with("2: write one slash")
+    expect refusal("bar\n{file}").starts_with("1: expected an item")
+  } else {
+    expect parse(file) == parse("bar: 2 in\n{before}")
+  }
+}
