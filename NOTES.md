@@ -23,6 +23,5 @@
 - As in ISO 286, a fit whose least clearance is exactly zero is a clearance fit, and one whose most is exactly zero is an interference fit.
 - Names are case-sensitive, and a drawing's can't repeat. A name is refused, in capitals too, if it's a keyword or reads as a keyword's line: `tolerance X`, `max-loss …`, `fit … in …`, any name with a word such as `.XX`, or one whose last word is `tolerance` or `tolerances`. A no-break space separates those words too. A fit can't use a name that has the word `in` inside it.
 - Stock that's exactly on a limit is within it. Matches are in the lists' order.
-- `//` begins a comment wherever it is, so `.5010//.5000` is just .5010.
 - A line ends at LF, CR LF, CR, a vertical tab, or U+0085, U+2028 or U+2029.
 - Only the first mistake is reported. The drawing is checked first, and then each stock list in order.

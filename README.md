@@ -64,6 +64,7 @@ fit pin in bore
 - **A general tolerance** needs those lines too. A size whose name ends with the word `tolerance` or `tolerances` is refused, as `General Tolerance: .001` is, while `tolerance ring` is a size. Other wordings aren't caught: `general tol: .001` is a size, with its own row in the report, and sets no tolerance.
 - **`max-loss`** is how much of a tolerance the conversion may give up. A size's own figure comes first, then `--max-loss`, then the drawing's, and then 10%. If `--max-loss` is repeated, the last counts. Millimeters seldom have exact inches, so 0% may be refused in that direction.
 - **`fit SHAFT in HOLE`** pairs two sizes from the lines above it.
+- **A comment** begins at a line's first `//`, in either kind of file. If that has a digit directly before it, and a digit or a point directly after it, the line is refused, as `.5010//.5000` is. With a space or a unit beside the slashes, as in `.5010 //.5000`, it's a comment.
 - **A stock list** has a line such as `ground rod: 12 +0 -0.011 mm` for each item, in either unit. A line with a second colon is refused, so other details go in a comment, as in `rod: .5 in // length: 36 in`. An item matches if all of its tolerance is within the drawn limits. The report notes one that's outside the narrower converted limits, or that lists no tolerance. Only sizes are compared, so a drill can match a pin.
 - **Several stock lists,** as in `--stock bar.txt --stock drills.txt`, are searched as if they were one, in the order given. An item that's listed twice is shown twice.
 

@@ -96,7 +96,7 @@ pub fn parse(file: Str) -> Drawing {
 
 // There's no default, since a wrong guess would be off by a factor of 25.4.
 fn parse_units(line: Line) -> Unit {
-  match line.text.words().list() {
+  match line.text().words().list() {
     ["units", "in" | "inch" | "inches"] => :inch
     ["units", "mm" | "millimeters" | "millimetres"] => :millimeter
     else => fail line.mistake("a drawing begins with `units in` or `units mm`")
@@ -106,9 +106,10 @@ fn parse_units(line: Line) -> Unit {
 fn Drawing.add(edit self, line: Line) {
   claim if fails Mistake { line: number, .. } { number == line.number }
 
-  if line.text.cut(':') is (name, some(size)) { return @add_dimension(line, name.trim(), size) }
+  text = line.text()
+  if text.cut(':') is (name, some(size)) { return @add_dimension(line, name.trim(), size) }
 
-  (word, rest) = first_word(line.text)
+  (word, rest) = first_word(text)
   keyword = keyword_of(word) else fail line.mistake("expected a size, as in `width: 2.50 ±.01`")
   match keyword {
     :units => fail line.mistake("a drawing has only one `units` line")

@@ -1,6 +1,6 @@
 // What drawings and stock lists share: one entry on each line, and comments that begin with //.
 
-pub data Line { number: Int, text: Text }
+pub type Line { pub readonly number: Int, entry: Text, has_doubled_slash: Bool = false }
 
 // Something in a file that its author has to mend.
 pub data Mistake { line: Int, message: Text }
@@ -19,11 +19,31 @@ fn with_line_feeds(file: Str) -> Text {
 pub fn entries(file: Str) -> List<Line> {
   var found = List<Line>()
   for index, line in with_line_feeds(file.trim_prefix("\u{feff}")).lines() {
-    text = line.cut_text("//").0.trim()
-    if not text.is_empty() { found.push(Line { number: index + 1, text }) }
+    (before, comment) = line.cut_text("//")
+    entry = before.trim()
+    if entry.is_empty() { continue }
+    has_doubled_slash = comment is some(after) and is_between_figures(before, after)
+    found.push(Line { number: index + 1, entry, has_doubled_slash })
   }
 
   found
+}
+
+// The // of .5010//.5000 may be a slip for one slash, and as a comment it would drop a limit.
+fn is_between_figures(before: [u8], after: [u8]) -> Bool {
+  before.last() is some('0'..='9') and after.first() is some('0'..='9' | '.')
+}
+
+// A doubled slash is refused here, and not by `entries`, so that mistakes on earlier lines come
+// first.
+pub fn Line.text(self) -> Str {
+  if @has_doubled_slash {
+    fail @mistake(
+      "write one slash between figures, as in .5010/.5000, or a space before a comment's //"
+    )
+  }
+
+  @entry
 }
 
 pub fn Line.mistake(self, message: Str) -> Mistake { Mistake { line: @number, message } }

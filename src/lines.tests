@@ -22,10 +22,10 @@ test "each line's entry is found, with its number, however the lines end" (
   var file = "", expected = List<Line>()
   for index, (content, ending) in written {
     file.add("{content.text}{ending.text}")
-    expected.push(Line { number: index + 1, text: content.entry })
+    expected.push(Line { number: index + 1, entry: content.entry })
   }
 
   file.add(last.text)
-  expected.push(Line { number: written.size + 1, text: last.entry })
-  expect entries(file) == expected.filter(line => not line.text.is_empty())
+  expected.push(Line { number: written.size + 1, entry: last.entry })
+  expect entries(file) == expected.filter(line => not line.entry.is_empty())
 }

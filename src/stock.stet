@@ -28,7 +28,7 @@ fn parse_item(line: Line) -> Item {
     }
   }
 
-  (before, after) = line.text.cut(':')
+  (before, after) = line.text().cut(':')
   name = before.trim()
   size = after else fail line.mistake("expected an item, as in `ground rod: 12 +0 -0.011 mm`")
   if size.has(':') {
