@@ -146,8 +146,6 @@ test "a mistake names its line, and nothing else is printed" with scenarios {
 test "files that can't be read, and wrong options" with scenarios {
   with_tool(() => {
     expect run_command("x") == refused(2, "\"x\": no such file or folder")
-    write_file("latin", [u8(0xb1)])
-    expect run_command("latin") == refused(2, "latin isn't UTF-8 text")
     for percent in ["100%", "0.1"] {
       result = run_command("plate --max-loss {percent}")
       expect result.exit_code == 2 and result.stderr.contains("must be from 0% to 99.99%")
@@ -336,5 +334,16 @@ test "what's only like a misreading is still read" with scenarios {
       slot            24.98 to 25  24.98 to 25.00    0.98347 to 0.98425  0.94%      10%
       seat            20 +0.021/0  20.000 to 20.021  0.78741 to 0.78822  2.03%      10%
       """)
+  })
+}
+
+const not_utf8 = "this line isn't UTF-8, so save the file as UTF-8 text"
+
+test "a file that isn't UTF-8 is refused at its line" with scenarios {
+  with_tool(() => {
+    write_file("part.txt", concat(["units in\r\nbore: .500 ", [u8(0xb1)], ".001"]))
+    expect run_command("part.txt") == refused(1, "part.txt:2: {not_utf8}")
+    write_file("latin", [u8(0xb1)])
+    expect run_command("latin") == refused(1, "latin:1: {not_utf8}")
   })
 }
