@@ -347,3 +347,45 @@ test "a file that isn't UTF-8 is refused at its line" with scenarios {
     expect run_command("latin") == refused(1, "latin:1: {not_utf8}")
   })
 }
+
+// None of these is empty, so a CR and an LF that end two lines never make one CR LF.
+table AnyLine | text: Str {
+  blank       | " "
+  comment     | "// Ø ±"
+  units       | "units in"
+  size        | "rod: .5 ±.001 in"
+  mistaken    | "rod"
+  doubled     | "rod: .5//.4 in"
+}
+
+const endings: List<Text> = ["\n", "\r\n", "\r", "\u{b}", "\u{85}", "\u{2028}", "\u{2029}"]
+
+// Windows-1252's ± and ellipsis, UTF-16's mark, a character that's cut off, an overlong LF and a
+// surrogate.
+const bad_bytes: List<List<u8>> = [
+  [0xb1],
+  [0x85],
+  [0xff, 0xfe],
+  [0xe2, 0x80],
+  [0xc0, 0x8a],
+  [0xed, 0xa0, 0x80],
+]
+
+test "the first line with bytes that aren't UTF-8 is named, before any other mistake" (
+  earlier: List<AnyLine>,
+) with scenarios {
+  with_tool(() => {
+    var start: Text = sim.one_of(["", "\u{feff}"])
+    for line in earlier { start.add("{line.text}{sim.one_of(endings)}") }
+    start.add(sim.one_of(["", "rod: .5 ", "rod: .5 in // ±"]))
+    bad = sim.one_of(bad_bytes)
+    end = if Sim.below(2) == 0 { bad } else { concat([bad, ".001\n", bad, "\n"]) }
+    file = concat([start, end])
+    write_file("bad", file)
+
+    message = "{earlier.size + 1}: {not_utf8}"
+    expect run_command("bad") == refused(1, "bad:{message}")
+    expect run_command("", input: file) == refused(1, "standard input:{message}")
+    expect run_command("plate --stock bad") == refused(1, "bad:{message}")
+  })
+}
