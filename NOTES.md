@@ -24,4 +24,4 @@
 - Names are case-sensitive, and a drawing's can't repeat. A name is refused, in capitals too, if it's a keyword or reads as a keyword's line: `tolerance X`, `max-loss …`, `fit … in …`, any name with a word such as `.XX`, or one whose last word is `tolerance` or `tolerances`. A no-break space separates those words too. A fit can't use a name that has the word `in` inside it.
 - Stock that's exactly on a limit is within it. Matches are in the lists' order.
 - A line ends at LF, CR LF, CR, a vertical tab, or U+0085, U+2028 or U+2029.
-- Only the first mistake is reported. The drawing is checked first, and then each stock list in order.
+- Only the first mistake is reported. The drawing is checked first, and then each stock list in order. In each file, the first line that isn't UTF-8 comes before any other mistake, even if the bytes are in a comment.

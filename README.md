@@ -31,7 +31,7 @@ With no file, it reads standard input:
 
     printf 'units mm\nbore: 20 +0.021 0\n' | tmp/main --max-loss 5%
 
-It exits with 1 for a mistake in a file, and names the line. It exits with 2 for a wrong option or a file that can't be read, and with 3 if the output couldn't be written. A closed pipe ends it quietly with 141.
+It exits with 1 for a mistake in a file, which includes bytes that aren't UTF-8, and names the file and the line. It exits with 2 for a wrong option or a file that can't be read, and with 3 if the output couldn't be written. A closed pipe ends it quietly with 141.
 
 ## Writing a drawing
 A drawing is UTF-8 text. It begins with `units in` or `units mm`, then has the rest of its title block, and then its sizes and fits. This is samples/bracket.txt:
@@ -88,6 +88,7 @@ The proofs begin with the sizes, fits and stock as they were read, and end with 
 - A run that succeeds prints the whole report. If a mistake is found in any file, there's no report.
 
 **Parts of reading**
+- A file is refused if it isn't UTF-8, and otherwise decoding changes none of its bytes. Which line is named is only tested.
 - The arithmetic that turns a decimal of up to 38 digits, or a fraction, into a length never rounds. Picking out the digits, and passing the length on as the size's figure or limit, are only tested.
 - A figure with no tolerance beside it gets the title block's for its form, or half of its last place, or is refused, as "Implied tolerances" says above. Telling which form a figure has and whether a tolerance is beside it, and reading the title block's lines, are only tested.
 

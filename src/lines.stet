@@ -15,6 +15,20 @@ fn with_line_feeds(file: Str) -> Text {
   text
 }
 
+// Refuses a file that isn't UTF-8, at the first line that has such bytes.
+pub fn decode(file: [u8]) -> Str {
+  claim fails == (file.utf8() is none)
+  claim if succeeds { result.bytes == file }
+
+  end = file.find_invalid_utf8() else file.size
+  text = file[..end].utf8() else panic("it's UTF-8 up to the first invalid byte")
+  if end == file.size { return text }
+  fail Mistake {
+    line: with_line_feeds(text).count("\n") + 1,
+    message: "this line isn't UTF-8, so save the file as UTF-8 text",
+  }
+}
+
 // Returns the lines that say something, without their comments.
 pub fn entries(file: Str) -> List<Line> {
   var found = List<Line>()

@@ -44,7 +44,7 @@ fn name_of(file: cli.File?) -> Str { file?.text() else "standard input" }
 
 fn read_text(file: cli.File?) -> Text {
   bytes = io.reader_or_stdin(file?.path()).read_all() catch e { fail Failure.read_failed("{e}") }
-  bytes.into_text() else fail Failure.read_failed("{name_of(file)} isn't UTF-8 text")
+  lines.decode(bytes) catch mistake { fail located(mistake, file) }
 }
 
 fn located(mistake: Mistake, file: cli.File?) -> Failure {
