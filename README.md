@@ -88,12 +88,12 @@ The proofs begin with the sizes, fits and stock as they were read, and end with 
 - A run that succeeds prints the whole report. If a mistake is found in any file, there's no report.
 
 **Parts of reading**
-- A file is refused if it isn't UTF-8, and otherwise decoding changes none of its bytes. Which line is named is only tested.
+- Decoding refuses exactly the files that aren't UTF-8, and changes no byte of the others. Which line it names is only tested.
 - The arithmetic that turns a decimal of up to 38 digits, or a fraction, into a length never rounds. Picking out the digits, and passing the length on as the size's figure or limit, are only tested.
 - A figure with no tolerance beside it gets the title block's for its form, or half of its last place, or is refused, as "Implied tolerances" says above. Telling which form a figure has and whether a tolerance is beside it, and reading the title block's lines, are only tested.
 
 ## What's only tested
-- **Reading the notation:** lines and comments, telling a size from a keyword's line, units, mixed numbers, deviations, percentages, and which of a fit's names is the shaft. So it's only tested that a well-written file is accepted, and that a mistake is found and named.
+- **Reading the notation:** lines, comments and doubled slashes, telling a size from a keyword's line, a stock line's colons, units, mixed numbers, shortened limits, deviations, percentages, and which of a fit's names is the shaft. So it's only tested that a well-written file is accepted, and that a mistake is found and named.
 - **The rest of the report:** its titles and headings, the As drawn, Lost and Allowed columns of the sizes, and laying the cells out as tables.
 - **The command:** reading the files that it names, its messages and its exit codes.
 
