@@ -43,6 +43,10 @@ test "two limits, in either order" {
   expect parsed("0 to .03") == "0 to 0.03"
 }
 
+test "a limit that begins with a point isn't taken as cut short" {
+  expect parsed("24.95/.98", each(Unit.all)) == "0.98 to 24.95"
+}
+
 test "what could mean two things is refused" {
   expect parsed(each(".500-.502", ".500-502", ".500 +.002", "1-1/64 +0")) fails :one_deviation
   expect parsed("15/16", :millimeter) fails :metric_fraction

@@ -33,6 +33,12 @@ test "an item's name can have a figure or another unit in it, but no colon" {
   expect refusal("bin 4: 13 mm bar, turned: .501 in").starts_with("1: an item has just one colon")
 }
 
+test "an item's size is what follows its only colon" {
+  list = "rod .5 in, length: 36 in"
+  expect names_within("35 to 37", list) == ["rod .5 in, length"]
+  expect names_within(".4 to .6", list).is_empty()
+}
+
 test "an empty list matches nothing" { expect names_within("0 to 9", "").is_empty() }
 
 test "mistakes in a list" {
