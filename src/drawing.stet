@@ -2,6 +2,7 @@
 part proofs/drawable
 
 import unicode
+import ./callout { Marks }
 import ./conversion { Limits, Loss }
 import ./implied { Tolerances }
 import ./length { Length, Unit, is_exact }
@@ -12,10 +13,14 @@ pub data Dimension {
   name: Text,
   line: Int,
   written: Text,
+  marks: Marks,
   implied_deviation: Length?,  // This is none if a tolerance was written beside it.
   limits: Limits,
   max_loss: Loss?,  // This overrides any other allowance.
 }
+
+// Whether it's a size that a shaft, a hole or a piece of stock could have. A radius is half of one.
+pub fn Dimension.can_mate(self) -> Bool { @marks.symbol != :radius }
 
 // The names of two of the drawing's sizes.
 pub data Pair { shaft: Text, hole: Text }
@@ -33,9 +38,13 @@ pub type Drawing {
   claim every _, deviation in @tolerances.stated { is_writable(deviation, @unit) }
   claim every _, dimension in @dimensions { is_drawable(dimension.limits, @unit) }
 
-  // A fit is between two different sizes of this drawing.
+  // A fit is between two different sizes of this drawing, and neither is a radius.
   claim every pair in @pairs {
-    @dimensions.has(pair.shaft) and @dimensions.has(pair.hole) and pair.shaft != pair.hole
+    @dimensions.get(pair.shaft) is some(shaft)
+      and @dimensions.get(pair.hole) is some(hole)
+      and pair.shaft != pair.hole
+      and shaft.can_mate()
+      and hole.can_mate()
   }
 
 // A written figure has at most 12 places, and half of its last place takes one more.
@@ -157,9 +166,10 @@ fn Drawing.add_dimension(edit self, line: Line, name: Str, text: Str) {
   claim if succeeds {
     @dimensions.get(name) is some(added)
       and added.line == line.number
-      and last notation.parse_size(_, unit) returned size
+      and last callout.parse(_, unit) returned found
       and unit == @unit
-      and match size {
+      and added.marks == found.marks
+      and match found.size {
         :toleranced(given) => added.limits == given and added.implied_deviation is none
         :alone(figure) => {
           @tolerances.deviation(figure.form, @unit) is some(deviation)
@@ -185,7 +195,8 @@ fn Drawing.add_dimension(edit self, line: Line, name: Str, text: Str) {
   (written, clause) = text.cut(',')
   max_loss = if clause is some(after) { some(parse_own_loss(line, after)) } else { none }
   var implied_deviation: Length? = none
-  limits = match notation.parse_size(written, @unit) {
+  parsed = callout.parse(written, @unit)
+  limits = match parsed.size {
     :toleranced(given) => {
       proof written_limits_are_drawable(given, @unit)
       given
@@ -204,6 +215,7 @@ fn Drawing.add_dimension(edit self, line: Line, name: Str, text: Str) {
     name,
     line: line.number,
     written: written.words().list().join(" "),
+    marks: parsed.marks,
     implied_deviation,
     limits,
     max_loss,
@@ -227,8 +239,10 @@ fn Drawing.add_pair(edit self, line: Line, text: Str) {
   names = text.split_text(" in ").map(name => name.trim())
   [shaft, hole] = names else fail line.mistake("expected `fit SHAFT in HOLE`, with just one `in`")
   for name in names {
-    if not @dimensions.has(name) {
-      fail line.mistake("no size above this line is named `{name}`")
+    named =
+      @dimensions.get(name) else fail line.mistake("no size above this line is named `{name}`")
+    if not named.can_mate() {
+      fail line.mistake("`{name}` is a radius, so it can't be in a fit")
     }
   }
 

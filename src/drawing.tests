@@ -126,6 +126,13 @@ test "a fit pairs two sizes that are above it" {
     == "4: expected `fit SHAFT in HOLE`, with just one `in`"
 }
 
+test "a fit can name a size with any mark but R" {
+  sizes = "units in\nbore: 2X Ø.500 THRU\npin: .498 TYP\ncorner: R.499"
+  expect parse("{sizes}\nfit pin in bore").pairs == [Pair { shaft: "pin", hole: "bore" }]
+  expect refusal("{sizes}\nfit {each("corner in bore", "pin in corner")}")
+    == "5: `corner` is a radius, so it can't be in a fit"
+}
+
 test "a line of the title block or a fit isn't taken for a size because it has a colon" {
   expect refusal("units in\ntolerance .XX: .001\nwidth: 2.50")
     == "2: `tolerance .XX` can't name a size, so write that line as in `tolerance .XX ±.01`"

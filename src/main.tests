@@ -389,3 +389,20 @@ test "the first line with bytes that aren't UTF-8 is named, before any other mis
     expect run_command("plate --stock bad") == refused(1, "bad:{message}")
   })
 }
+
+test "a callout's marks are shown as drawn, and a radius has no row for stock" with scenarios {
+  with_tool(() => {
+    write_file("stock", "6.4 drill: 6.4 mm")
+    input = "units in\nholes: 4X Ø.250 ±.005 THRU, max-loss 6%\ncorners: 4X  R.25 TYP"
+    expect run_command("--stock stock", input: input) == printed("""
+      Sizes, from inches to millimeters
+      Size     As drawn                      Limits (in)     Limits (mm)    Lost  Allowed
+      holes    4X Ø.250 ±.005 THRU           0.245 to 0.255  6.23 to 6.47  5.52%       6%
+      corners  4X R.25 TYP (implied ±0.005)  0.245 to 0.255  6.23 to 6.47  5.52%      10%
+
+      Stock within the drawn limits
+      Size   Stock      Listed as  Note
+      holes  6.4 drill  6.4 mm     no tolerance listed
+      """)
+  })
+}

@@ -22,6 +22,8 @@ pub table Problem | message: Str {
   too_many_places | "a figure has to be exact in {max_written_places} decimal places"
   too_large       | "this size is too large"
   negative        | "the lower limit is below zero"
+  zero_count      | "a count has to be 1 or more, as in 4X"
+  repeated_word   | "write THRU and TYP just once each"
   not_plus_minus  | "expected a tolerance such as ±.01 or +/-1/64"
   not_a_loss      | "expected a percentage from 0% to 99.99%, with at most two decimal places"
 }
@@ -40,7 +42,13 @@ pub spec fn is_writable(length: Int, unit: Unit) -> Bool {
   }
 }
 
+// Reads a size that may begin with Ø, and has no other marks.
 pub fn parse_size(text: Str, unit: Unit) -> Written {
+  size = text.trim_start()
+  parse_figures(size.strip_prefix("Ø") else size.trim_prefix("⌀"), unit)
+}
+
+pub fn parse_figures(text: Str, unit: Unit) -> Written {
   claim if succeeds {
     match result {
       :alone(figure) => {
@@ -51,7 +59,6 @@ pub fn parse_size(text: Str, unit: Unit) -> Written {
   }
 
   var input = scan.new(text)
-  _ = input.eat_token("Ø") or input.eat_token("⌀")
   first = read_figure(edit input, unit)
   if input.skip_to_token() is none { return :alone(first) }
 

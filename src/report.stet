@@ -163,12 +163,15 @@ spec fn shows_item(row: [Text], item: Item, size: Converted) -> Bool {
 fn stock_rows(size: Converted, items: [Item]) -> List<List<Text>> {
   spec drawn = size.drawn.limits
   spec good = items.filter(item => drawn.low <= item.limits.low and item.limits.high <= drawn.high)
-  claim if good.is_empty() {
+  claim if size.drawn.marks.symbol == :radius {
+    result.is_empty()
+  } else if good.is_empty() {
     result is [[name, "(none)"]] and name == size.drawn.name
   } else {
     result.size == good.size and every at, item in good { shows_item(result[at], item, size) }
   }
 
+  if not size.drawn.can_mate() { return [] }
   matches = stock.within(items, size.drawn.limits)
   if matches.is_empty() { return [[size.drawn.name, "(none)"]] }
   matches.map(item => [size.drawn.name, item.name, item.written, cautions(item, size)])

@@ -49,6 +49,12 @@ test "mistakes in a list" {
   expect refusal("rod: 1 min").starts_with("1: expected a size")
 }
 
+test "an item may have Ø, but no other part of a callout" {
+  expect names_within(".500 to .502", "rod: {each("Ø", "⌀ ")}.5 in") == ["rod"]
+  expect refusal("rod: {each("4X .5 in", "R.5 in", ".5 in THRU", ".5 in TYP")}")
+    .starts_with("1: expected a size")
+}
+
 test "a list whose lines end with a carriage return loses no item" {
   list = "{each("", "// Bar\r")}a: 12.7 mm\rb: 13 mm\r"
   expect names_within(".500 to .502", list) == ["a"]
