@@ -53,6 +53,27 @@ pub fn Unit.can_write(self, length: i128, places: Places) -> Bool {
   length % @step(places) == 0
 }
 
+pub fn Unit.round_down(self, length: Length, places: Places) -> Length {
+  claim is_exact(result, self, places) and result <= length < result + @step(places)
+
+  length / @step(places) * @step(places)
+}
+
+pub fn Unit.round_up(self, length: Length, places: Places) -> Length {
+  claim is_exact(result, self, places) and result - @step(places) < length <= result
+
+  step = @step(places)
+  (length + step - 1) / step * step
+}
+
+// A tie goes up.
+pub fn Unit.round_nearest(self, length: Length, places: Places) -> Length {
+  claim is_exact(result, self, places) and -@step(places) < 2 * (result - length) <= @step(places)
+
+  below = @round_down(length, places)
+  if 2 * (length - below) < @step(places) { below } else { @round_up(length, places) }
+}
+
 spec fn is_digits(text: [u8]) -> Bool {
   text.size > 0 and every c in text { '0' <= c <= '9' }
 }
