@@ -1,6 +1,7 @@
 // Reads a drawing's callouts, such as 4X Ø.250 THRU: a size, and the marks around it.
-import ./length { Unit }
-import ./notation { Problem, Written }
+import ./length { Length, Unit, ticks_in }
+import ./notation { Form, Problem, Written }
+import ./single { Kind, Single }
 
 const capitals = ascii_set_where(letter => letter is 'A'..='Z')
 
@@ -18,19 +19,53 @@ pub table Closing | word: Str {
 // The parts of a callout that change no limits. The count is kept as it was typed, with its X.
 pub data Marks { count: Text? = none, symbol: Symbol? = none, closing: List<Closing> = [] }
 
-pub data Callout { marks: Marks, size: Written }
+pub type Stated = ranged(Written) | single(Single)
+pub data Callout { marks: Marks, size: Stated }
 
 pub fn parse(text: Str, unit: Unit) -> Callout {
+  // The size is the one that its figures gave, and a tolerance is never dropped.
   claim if succeeds {
-    last notation.parse_figures(_, read_in) returned size
+    last notation.parse_figures(_, read_in) returned written
       and read_in == unit
-      and result.size == size
+      and match result.size {
+        :ranged(size) => size == written
+        :single(size) => {
+          written is :alone(figure)
+            and size.length == figure.length
+            and size.last_place == last_place(figure.form, unit)
+        }
+      }
   }
 
   (count, after_count) = cut_count(text.trim())
   (body, closing) = cut_closing(after_count)
-  (symbol, figures) = cut_symbol(body)
-  Callout { marks: Marks { count, symbol, closing }, size: notation.parse_figures(figures, unit) }
+  (inner, kind) = cut_kind(body)
+  (symbol, figures) = cut_symbol(inner)
+  marks = Marks { count, symbol, closing }
+  written = notation.parse_figures(figures, unit)
+  if kind is some(named) {
+    return Callout { marks, size: :single(as_single(named, written, unit)) }
+  }
+
+  Callout { marks, size: :ranged(written) }
+}
+
+fn as_single(kind: Kind, written: Written, unit: Unit) -> Single {
+  :alone(figure) = written else fail Problem.not_one_figure
+  if kind == :maximum and figure.length == 0 { fail Problem.zero_maximum }
+  Single { kind, length: figure.length, last_place: last_place(figure.form, unit) }
+}
+
+fn last_place(form: Form, unit: Unit) -> Length {
+  claim match form {
+    :decimal(places) => result * 10.power(places) == ticks_in(unit)
+    :fraction => result * 64 == ticks_in(:inch)
+  }
+
+  match form {
+    :decimal(places) => unit.step(places)
+    :fraction => Unit.inch.step(0) / 64
+  }
 }
 
 fn cut_count(text: Str) -> (Text?, Str) {
@@ -56,6 +91,14 @@ fn cut_closing(text: Str) -> (Str, List<Closing>) {
     found.insert(0, closing)
     rest = before
   }
+}
+
+// Splits off a last word of MAX, MIN or REF, or a reference's brackets.
+fn cut_kind(text: Str) -> (Str, Kind?) {
+  if text.strip_prefix("(")?.strip_suffix(")") is some(inner) { return (inner.trim(), :reference) }
+  (before, word) = cut_last_word(text)
+  kind = Kind.all.first_where(known => known.word == word) else return (text, none)
+  (before, kind)
 }
 
 fn cut_symbol(text: Str) -> (Symbol?, Str) {

@@ -15,7 +15,7 @@ test "marks change no limits" {
     each("2", "1 1/2", "1-1/2 in", ".25 ±.01", "3/8 +1/64 -0", "12 0 -.04", ".502/.500", "1 to 2")
   marked =
     "{each("", "2X ")}{each("", "Ø", "⌀", "R")}{size}{each("", " THRU", " TYP", " THRU TYP")}"
-  expect parse(marked, :inch).size == notation.parse_size(size, :inch)
+  expect parse(marked, :inch).size == :ranged(notation.parse_size(size, :inch))
 }
 
 test "a mark that's out of place, or not in capitals, is refused" {
@@ -30,4 +30,65 @@ test "a mark that's out of place, or not in capitals, is refused" {
   ) fails :not_a_size
   expect marks_of("{each("0", "00")}X .25") fails :zero_count
   expect marks_of(each(".25 TYP TYP", ".25 THRU TYP THRU")) fails :repeated_word
+}
+
+fn single_of(text: Str) -> Text {
+  :single(size) = parse(text, :inch).size else return "ranged"
+  "{Unit.inch.shortest(size.length)} {size.kind.word} by {Unit.inch.shortest(size.last_place)}"
+}
+
+test "a MAX, a MIN and a reference, with the last place of each" {
+  expect single_of(each(".03 MAX", "R.03MAX", "4X R0.03 in MAX TYP")) == "0.03 MAX by 0.01"
+  expect single_of(each(".250 MIN", "Ø.250 MIN THRU")) == "0.25 MIN by 0.001"
+  expect single_of(each("1.50 REF", "(1.50)", "( Ø 1.50\" )", "2X (R1.50) TYP"))
+    == "1.5 REF by 0.01"
+  expect single_of("20 MIN") == "20 MIN by 1"
+  expect single_of(each("1 1/8 MAX", "1-1/8 MAX")) == "1.125 MAX by 0.015625"
+  expect single_of("(1/128)") == "0.0078125 REF by 0.015625"
+}
+
+test "a reference in brackets keeps its marks" {
+  expect marks_of("2X (Ø75) TYP") == Marks { count: "2X", symbol: :diameter, closing: [:typical] }
+}
+
+test "a tolerance beside a MAX, a MIN or a reference is refused" {
+  size = each(".25 ±.01", ".25 ±0", ".25 +.01 -0", ".25/.26", ".25 to .26")
+  expect single_of(each("{size} {each(Kind.all).word}", "({size})")) fails :not_one_figure
+  expect single_of(
+    "{each(".25 MAX", ".25 MIN", ".25 REF", "(.25)")} {each("±.01", "+.01 -0")}"
+  ) fails :not_a_size
+}
+
+test "only a MAX can't be zero" {
+  expect single_of("{each("0", ".000", "0/64")} MAX") fails :zero_maximum
+  expect single_of("0 MIN") == "0 MIN by 1"
+  expect single_of("(.0)") == "0 REF by 0.1"
+}
+
+test "a MAX, a MIN or a bracket that's out of place is refused" {
+  expect single_of(
+    each("MAX", "MAX .03", ".03 max", ".03 Max", ".03 MAX MIN", ".25 THRU MIN")
+  ) fails :not_a_size
+  expect single_of(
+    each("()", "(1.5", "1.5)", "((1.5))", "(1.5) REF", "(1.5 MAX)")
+  ) fails :not_a_size
+  expect single_of(each("Ø(1.5)", "(2X 1.5)", "(1.5 TYP)")) fails :not_a_size
+}
+
+table Piece | text: Str {
+  count     | "4X"
+  space     | " "
+  diameter  | "Ø"
+  radius    | "R"
+  zero      | "0"
+  figure    | ".25"
+  both      | "±"
+  open      | "("
+  close     | ")"
+  maximum   | "MAX"
+  through   | "THRU"
+}
+
+test "any jumble is read or refused, without a panic" (pieces: List<Piece>, unit: Unit) {
+  _ = parse(pieces.map(piece => piece.text).join(""), unit) catch _ { return }
 }

@@ -15,6 +15,8 @@ pub type Loss = Int where 0 <= it < 10_000
 pub data Figures { limits: Limits, unit: Unit, places: Places }
   where unit.can_write(limits.low, places) and unit.can_write(limits.high, places)
 
+pub fn Figures.text(self) -> Text { @unit.range(@limits.low, @limits.high, @places) }
+
 // Whether these two figures would do in place of the drawn limits.
 spec fn is_acceptable(low: Int, high: Int, drawn: Limits, allowed: Loss) -> Bool {
   drawn.low <= low <= high <= drawn.high

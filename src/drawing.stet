@@ -8,19 +8,22 @@ import ./implied { Tolerances }
 import ./length { Length, Unit, is_exact }
 import ./lines { Line, Mistake }
 import ./notation { Figure, Form, is_writable }
+import ./single { Single }
+
+pub type Extent = limits(Limits) | single(Single)
 
 pub data Dimension {
   name: Text,
   line: Int,
   written: Text,
   marks: Marks,
-  implied_deviation: Length?,  // This is none if a tolerance was written beside it.
-  limits: Limits,
+  implied_deviation: Length?,  // This is none unless its tolerance was implied.
+  extent: Extent,
   max_loss: Loss?,  // This overrides any other allowance.
 }
 
-// Whether it's a size that a shaft, a hole or a piece of stock could have. A radius is half of one.
-pub fn Dimension.can_mate(self) -> Bool { @marks.symbol != :radius }
+// Whether it has the two limits of a shaft, a hole or a piece of stock. A radius is half of one.
+pub fn Dimension.can_mate(self) -> Bool { @extent is :limits(_) and @marks.symbol != :radius }
 
 // The names of two of the drawing's sizes.
 pub data Pair { shaft: Text, hole: Text }
@@ -36,9 +39,10 @@ pub type Drawing {
 
   // No size is too fine to convert.
   claim every _, deviation in @tolerances.stated { is_writable(deviation, @unit) }
-  claim every _, dimension in @dimensions { is_drawable(dimension.limits, @unit) }
+  claim every _, dimension in @dimensions { can_be_drawn(dimension.extent, @unit) }
 
-  // A fit is between two different sizes of this drawing, and neither is a radius.
+  // A fit is between two different sizes of this drawing, and neither is a radius or a single
+  // figure.
   claim every pair in @pairs {
     @dimensions.get(pair.shaft) is some(shaft)
       and @dimensions.get(pair.hole) is some(hole)
@@ -46,6 +50,17 @@ pub type Drawing {
       and shaft.can_mate()
       and hole.can_mate()
   }
+
+pub spec fn can_be_drawn(extent: Extent, unit: Unit) -> Bool {
+  match extent {
+    :limits(limits) => is_drawable(limits, unit)
+    :single(size) => {
+      is_writable(size.length, unit)
+        and size.last_place >= unit.step(12)
+        and (size.kind != :maximum or size.length > 0)
+    }
+  }
+}
 
 // A written figure has at most 12 places, and half of its last place takes one more.
 pub spec fn is_drawable(limits: Limits, unit: Unit) -> Bool {
@@ -170,12 +185,16 @@ fn Drawing.add_dimension(edit self, line: Line, name: Str, text: Str) {
       and unit == @unit
       and added.marks == found.marks
       and match found.size {
-        :toleranced(given) => added.limits == given and added.implied_deviation is none
-        :alone(figure) => {
+        :single(size) => added.extent == :single(size) and added.implied_deviation is none
+        :ranged(:toleranced(given)) => {
+          added.extent == :limits(given) and added.implied_deviation is none
+        }
+        :ranged(:alone(figure)) => {
           @tolerances.deviation(figure.form, @unit) is some(deviation)
             and added.implied_deviation == deviation
-            and added.limits.low == figure.length - deviation
-            and added.limits.high == figure.length + deviation
+            and added.extent is :limits(limits)
+            and limits.low == figure.length - deviation
+            and limits.high == figure.length + deviation
         }
       }
   }
@@ -196,20 +215,23 @@ fn Drawing.add_dimension(edit self, line: Line, name: Str, text: Str) {
   max_loss = if clause is some(after) { some(parse_own_loss(line, after)) } else { none }
   var implied_deviation: Length? = none
   parsed = callout.parse(written, @unit)
-  limits = match parsed.size {
-    :toleranced(given) => {
+  extent: Extent = match parsed.size {
+    :single(size) => :single(size)
+    :ranged(:toleranced(given)) => {
       proof written_limits_are_drawable(given, @unit)
-      given
+      :limits(given)
     }
-    :alone(figure) => {
+    :ranged(:alone(figure)) => {
       deviation = @implied_deviation(line, name, figure.form)
       implied_deviation = deviation
       proof implied_limits_are_drawable(@tolerances, figure, deviation, @unit)
-      notation.plus_minus(figure.length, deviation)
+      :limits(notation.plus_minus(figure.length, deviation))
     }
   }
 
-  if limits.tolerance() == 0 { fail line.mistake("`{name}` has a tolerance of zero") }
+  if extent is :limits(limits) and limits.tolerance() == 0 {
+    fail line.mistake("`{name}` has a tolerance of zero")
+  }
 
   @dimensions[name] = Dimension {
     name,
@@ -217,7 +239,7 @@ fn Drawing.add_dimension(edit self, line: Line, name: Str, text: Str) {
     written: written.words().list().join(" "),
     marks: parsed.marks,
     implied_deviation,
-    limits,
+    extent,
     max_loss,
   }
 }
@@ -242,7 +264,7 @@ fn Drawing.add_pair(edit self, line: Line, text: Str) {
     named =
       @dimensions.get(name) else fail line.mistake("no size above this line is named `{name}`")
     if not named.can_mate() {
-      fail line.mistake("`{name}` is a radius, so it can't be in a fit")
+      fail line.mistake("`{name}` is a radius, MAX, MIN or reference, so it can't be in a fit")
     }
   }
 

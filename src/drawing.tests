@@ -1,9 +1,9 @@
 import sim
 
 fn limits_of(drawing: Drawing, name: Str) -> Text {
-  dimension = drawing.dimensions.get(name) else return "missing"
-  low = drawing.unit.figure(dimension.limits.low, 6).without_trailing_zeros()
-  "{low} to {drawing.unit.figure(dimension.limits.high, 6).without_trailing_zeros()}"
+  some(:limits(limits)) = drawing.dimensions.get(name)?.extent else return "no limits"
+  low = drawing.unit.figure(limits.low, 6).without_trailing_zeros()
+  "{low} to {drawing.unit.figure(limits.high, 6).without_trailing_zeros()}"
 }
 
 fn refusal(file: Str) -> Text {
@@ -126,11 +126,19 @@ test "a fit pairs two sizes that are above it" {
     == "4: expected `fit SHAFT in HOLE`, with just one `in`"
 }
 
-test "a fit can name a size with any mark but R" {
-  sizes = "units in\nbore: 2X Ø.500 THRU\npin: .498 TYP\ncorner: R.499"
+test "a fit can't name a radius, a MAX, a MIN or a reference" {
+  odd = each("R.499", "R.498/.499", "Ø.499 MAX", ".499 MIN", ".499 REF", "(.499)")
+  sizes = "units in\nbore: 2X Ø.500 THRU\npin: .498 TYP\nodd: {odd}"
   expect parse("{sizes}\nfit pin in bore").pairs == [Pair { shaft: "pin", hole: "bore" }]
-  expect refusal("{sizes}\nfit {each("corner in bore", "pin in corner")}")
-    == "5: `corner` is a radius, so it can't be in a fit"
+  expect refusal("{sizes}\nfit {each("odd in bore", "pin in odd")}")
+    == "5: `odd` is a radius, MAX, MIN or reference, so it can't be in a fit"
+}
+
+test "a MAX, a MIN or a reference takes no tolerance from the title block, and needs none" {
+  title = each("", "tolerance .XX ±.01", "tolerance X ±1")
+  size = "{each("2", "2.0", "2.00", "2 1/2")} {each("MAX", "MIN", "REF")}"
+  expect parse("units in\n{title}\na: {size}").dimensions.get("a")
+    is some(Dimension { extent: :single(_), implied_deviation: none, .. })
 }
 
 test "a line of the title block or a fit isn't taken for a size because it has a colon" {

@@ -406,3 +406,98 @@ test "a callout's marks are shown as drawn, and a radius has no row for stock" w
       """)
   })
 }
+
+const cover_plate = """
+  // Cover plate
+  units in
+  tolerance .XX ±.01
+  tolerance .XXX ±.005
+  tolerance fraction ±1/64
+  width: 2.50
+  plate: 3/8
+  holes: 4X Ø.250 THRU
+  corners: 4X R.25 TYP
+  fillet: R.03 MAX
+  wall: .255 MIN
+  overall: (3.27)
+  bore: Ø.5010/.5000 THRU, max-loss 2%
+  pin: Ø.4995 +0 -.001
+  fit pin in bore
+  slot: 2X .375 +.004 -0 THRU TYP
+  """
+
+test "a drawing with every kind of callout" with scenarios {
+  with_tool(() => {
+    write_file("part.txt", cover_plate)
+    write_file("stock.txt", "0.5 drill: 0.5 mm\n6.4 drill: 6.4 mm\nflat bar: 9.5 ±0.1 mm\n")
+    expect run_command("part.txt --stock stock.txt") == printed("""
+      Sizes, from inches to millimeters
+      Size     As drawn                        Limits (in)           Limits (mm)        Lost  Allowed
+      width    2.50 (implied ±0.01)            2.49 to 2.51          63.25 to 63.75    1.58%      10%
+      plate    3/8 (implied ±0.015625)         0.359375 to 0.390625  9.13 to 9.92      0.48%      10%
+      holes    4X Ø.250 THRU (implied ±0.005)  0.245 to 0.255        6.23 to 6.47      5.52%      10%
+      corners  4X R.25 TYP (implied ±0.01)     0.24 to 0.26          6.1 to 6.6        1.58%      10%
+      fillet   R.03 MAX                        0.03 MAX              0.76 MAX          0.79%      10%
+      wall     .255 MIN                        0.255 MIN             6.477 MIN            0%      10%
+      overall  (3.27)                          3.27 REF              83.06 REF         0.79%      10%
+      bore     Ø.5010/.5000 THRU               0.500 to 0.501        12.700 to 12.725  1.58%       2%
+      pin      Ø.4995 +0 -.001                 0.4985 to 0.4995      12.662 to 12.687  1.58%      10%
+      slot     2X .375 +.004 -0 THRU TYP       0.375 to 0.379        9.525 to 9.626     0.6%      10%
+
+      Clearances, which are negative where the parts interfere
+      Shaft  Hole  As drawn (in)     Converted (mm)  Fit
+      pin    bore  0.0005 to 0.0025  0.013 to 0.063  clearance
+
+      Stock within the drawn limits
+      Size   Stock      Listed as    Note
+      width  (none)
+      plate  flat bar   9.5 ±0.1 mm
+      holes  6.4 drill  6.4 mm       no tolerance listed
+      bore   (none)
+      pin    (none)
+      slot   (none)
+      """)
+  })
+}
+
+test "a MAX, a MIN or a reference may move by a share of its last place" with scenarios {
+  with_tool(() => {
+    input = """
+      units in
+      edge: 1/16 MAX
+      burr: 1/128 MAX, max-loss 60%
+      depth: 1 MIN
+      land: .125 MAX
+      gap: .125 MAX, max-loss 20%
+      pitch: .25 REF, max-loss 20%
+      span: 1 1/8 REF, max-loss 0%
+      """
+    expect run_command("", input: input) == printed("""
+      Sizes, from inches to millimeters
+      Size   As drawn   Limits (in)    Limits (mm)    Lost  Allowed
+      edge   1/16 MAX   0.0625 MAX     1.58 MAX      1.89%      10%
+      burr   1/128 MAX  0.0078125 MAX  0.1 MAX      24.81%      60%
+      depth  1 MIN      1 MIN          26 MIN        2.37%      10%
+      land   .125 MAX   0.125 MAX      3.175 MAX        0%      10%
+      gap    .125 MAX   0.125 MAX      3.17 MAX     19.69%      20%
+      pitch  .25 REF    0.25 REF       6.4 REF      19.69%      20%
+      span   1 1/8 REF  1.125 REF      28.575 REF       0%       0%
+      """)
+  })
+}
+
+test "a mistake with a MAX, a MIN or a reference names its line" with scenarios {
+  with_tool(() => {
+    write_file("part.txt", "units in\nbore: Ø.500 MIN\npin: Ø.498/.499\nfit pin in bore\n")
+    expect run_command("part.txt") == refused(
+      1,
+      "part.txt:4: `bore` is a radius, MAX, MIN or reference, so it can't be in a fit",
+    )
+    write_file("part.txt", "units in\nfillet: R.03 MAX\nwall: .25 ±.01 MIN\n")
+    expect run_command("part.txt")
+      == refused(1, "part.txt:3: a MAX, a MIN or a reference has just one figure, and no tolerance")
+    write_file("part.txt", "units mm\nmax-loss 0%\na: 12.7 MAX\nb: (12)\n")
+    expect run_command("part.txt")
+      == refused(1, "part.txt:4: `b` has no exact figures in inches, so its max-loss can't be 0%")
+  })
+}

@@ -24,6 +24,8 @@ pub table Problem | message: Str {
   negative        | "the lower limit is below zero"
   zero_count      | "a count has to be 1 or more, as in 4X"
   repeated_word   | "write THRU and TYP just once each"
+  not_one_figure  | "a MAX, a MIN or a reference has just one figure, and no tolerance"
+  zero_maximum    | "a MAX has to be above zero"
   not_plus_minus  | "expected a tolerance such as ±.01 or +/-1/64"
   not_a_loss      | "expected a percentage from 0% to 99.99%, with at most two decimal places"
 }

@@ -1,10 +1,11 @@
 // Lays out a converted drawing as plain tables.
 import unicode
-import ./conversion { Figures, Limits }
+import ./conversion { Limits }
 import ./drawing { Dimension }
 import ./fit { Kind }
 import ./length { Places, Unit, reads_as_range }
 import ./sheet { Converted, Fit, Sheet }
+import ./single { reads_as_single }
 import ./stock { Item }
 
 pub fn text(converted: Sheet, stock_list: List<Item>?) -> Text {
@@ -46,17 +47,24 @@ spec fn shows_span(cell: [u8], low: Int, high: Int, unit: Unit) -> Bool {
 }
 
 spec fn shows_size(row: [Text], size: Converted, drawn_in: Unit) -> Bool {
-  figures = size.figures
-  row.size == 6
-    and row[0] == size.drawn.name
-    and shows_span(row[2], size.drawn.limits.low, size.drawn.limits.high, drawn_in)
-    and reads_as_range(
-      row[3],
-      figures.limits.low,
-      figures.limits.high,
-      figures.unit,
-      figures.places,
-    )
+  row.size == 6 and row[0] == size.drawn.name and match size.change {
+    :narrowed(drawn, figures) => {
+      shows_span(row[2], drawn.low, drawn.high, drawn_in)
+        and reads_as_range(
+          row[3],
+          figures.limits.low,
+          figures.limits.high,
+          figures.unit,
+          figures.places,
+        )
+    }
+    :rounded(drawn, rounded) => {
+      reads_as_single(row[3], drawn.kind, rounded.length, rounded.unit, rounded.places)
+        and any places: Places {
+          reads_as_single(row[2], drawn.kind, drawn.length, drawn_in, places)
+        }
+    }
+  }
 }
 
 fn size_rows(converted: Sheet) -> List<List<Text>> {
@@ -65,15 +73,26 @@ fn size_rows(converted: Sheet) -> List<List<Text>> {
     shows_size(result[at], size, converted.drawn_in)
   }
 
-  from = converted.drawn_in
-  converted.sizes.map((_, size) => [
-    size.drawn.name,
-    as_drawn(size.drawn, from),
-    limits_text(size.drawn.limits, from),
-    figures_text(size.figures),
-    percent(conversion.share_lost(size.drawn.limits, size.figures.limits)),
-    percent(size.allowed),
-  ])
+  converted.sizes.map((_, size) => size_row(size, converted.drawn_in))
+}
+
+fn size_row(size: Converted, from: Unit) -> List<Text> {
+  claim shows_size(result, size, from)
+
+  (before, after, lost) = match size.change {
+    :narrowed(drawn, figures) => {
+      (
+        from.span(drawn.low, drawn.high),
+        figures.text(),
+        conversion.share_lost(drawn, figures.limits),
+      )
+    }
+    :rounded(drawn, rounded) => {
+      (drawn.text(from), rounded.text(drawn.kind), Int(single.share_lost(drawn, rounded.length)))
+    }
+  }
+
+  [size.drawn.name, as_drawn(size.drawn, from), before, after, percent(lost), percent(size.allowed)]
 }
 
 fn fits_section(converted: Sheet) -> Text {
@@ -149,37 +168,49 @@ fn stock_section(converted: Sheet, items: [Item]) -> Text {
   "Stock within the drawn limits\n" + unicode.format_table([headings] + matches, [])
 }
 
-spec fn shows_item(row: [Text], item: Item, size: Converted) -> Bool {
-  converted = size.figures.limits
+spec fn shows_item(row: [Text], item: Item, name: Str, converted: Limits) -> Bool {
   is_outside = item.limits.low < converted.low or item.limits.high > converted.high
   row.size == 4
-    and row[0] == size.drawn.name
+    and row[0] == name
     and row[1] == item.name
     and row[2] == item.written
     and row[3].starts_with("outside the converted limits") == is_outside
     and row[3].ends_with("no tolerance listed") == item.is_nominal
 }
 
-fn stock_rows(size: Converted, items: [Item]) -> List<List<Text>> {
-  spec drawn = size.drawn.limits
-  spec good = items.filter(item => drawn.low <= item.limits.low and item.limits.high <= drawn.high)
-  claim if size.drawn.marks.symbol == :radius {
-    result.is_empty()
-  } else if good.is_empty() {
-    result is [[name, "(none)"]] and name == size.drawn.name
+spec fn lists_stock(
+  rows: [List<Text>],
+  items: [Item],
+  name: Str,
+  drawn: Limits,
+  converted: Limits,
+) -> Bool {
+  good = items.filter(item => drawn.low <= item.limits.low and item.limits.high <= drawn.high)
+  if good.is_empty() {
+    rows is [[shown, "(none)"]] and shown == name
   } else {
-    result.size == good.size and every at, item in good { shows_item(result[at], item, size) }
+    rows.size == good.size
+      and every at, item in good { shows_item(rows[at], item, name, converted) }
+  }
+}
+
+fn stock_rows(size: Converted, items: [Item]) -> List<List<Text>> {
+  claim if size.change is :narrowed(drawn, figures) and size.drawn.marks.symbol != :radius {
+    lists_stock(result, items, size.drawn.name, drawn, figures.limits)
+  } else {
+    result.is_empty()
   }
 
   if not size.drawn.can_mate() { return [] }
-  matches = stock.within(items, size.drawn.limits)
+  :narrowed(drawn, figures) = size.change else panic("a size that can mate has two limits")
+  matches = stock.within(items, drawn)
   if matches.is_empty() { return [[size.drawn.name, "(none)"]] }
-  matches.map(item => [size.drawn.name, item.name, item.written, cautions(item, size)])
+  matches.map(item => [size.drawn.name, item.name, item.written, cautions(item, figures.limits)])
 }
 
-fn cautions(item: Item, size: Converted) -> Text {
+fn cautions(item: Item, converted: Limits) -> Text {
   var notes = List<Text>()
-  if not size.figures.limits.contains(item.limits) { notes.push("outside the converted limits") }
+  if not converted.contains(item.limits) { notes.push("outside the converted limits") }
 
   if item.is_nominal { notes.push("no tolerance listed") }
   notes.join("; ")
@@ -189,12 +220,6 @@ fn as_drawn(dimension: Dimension, unit: Unit) -> Text {
   deviation = dimension.implied_deviation else return dimension.written
   "{dimension.written} (implied ±{unit.shortest(deviation)})"
 }
-
-fn figures_text(figures: Figures) -> Text {
-  figures.unit.range(figures.limits.low, figures.limits.high, figures.places)
-}
-
-fn limits_text(limits: Limits, unit: Unit) -> Text { unit.span(limits.low, limits.high) }
 
 pub fn percent(hundredths: Int) -> Text {
   number = "{hundredths / 100}.{(hundredths % 100).zero_pad(2)}"

@@ -1,27 +1,54 @@
 // A drawing with each of its sizes converted to the other system.
 import ./conversion { Figures, Limits, Loss, is_shortest, is_widest }
-import ./drawing { Dimension, Drawing, Pair }
+import ./drawing { Dimension, Drawing, Extent, Pair }
 import ./fit { Clearance }
 import ./length { Unit, is_exact }
 import ./lines { Mistake }
+import ./single { Rounded, Single }
 
 const usual_loss: Loss = 1000  // 10%
+
+// What was drawn, and what it became.
+pub type Change = narrowed(Limits, Figures) | rounded(Single, Rounded)
 
 pub type Converted {
   pub readonly drawn: Dimension,
   pub readonly allowed: Loss,
-  pub readonly figures: Figures,
+  pub readonly change: Change,
 }
+  claim match @change {
+    :narrowed(limits, _) => @drawn.extent == :limits(limits)
+    :rounded(size, _) => @drawn.extent == :single(size)
+  }
+
   // A report can only be given converted limits that lie inside the drawn ones.
-  claim @drawn.limits.low <= @figures.limits.low and @figures.limits.high <= @drawn.limits.high
+  claim if @change is :narrowed(limits, figures) {
+    limits.low <= figures.limits.low and figures.limits.high <= limits.high
+  }
 
   // And they keep as much of the tolerance as the report says that they must.
-  claim (@figures.limits.high - @figures.limits.low) * 10_000
-    >= (@drawn.limits.high - @drawn.limits.low) * (10_000 - @allowed)
+  claim if @change is :narrowed(limits, figures) {
+    (figures.limits.high - figures.limits.low) * 10_000
+      >= (limits.high - limits.low) * (10_000 - @allowed)
+  }
 
   // They have no more places than that takes, and give up no more than those places force them to.
-  claim is_shortest(@figures, @drawn.limits, @allowed)
-  claim is_widest(@figures, @drawn.limits)
+  claim if @change is :narrowed(limits, figures) { is_shortest(figures, limits, @allowed) }
+  claim if @change is :narrowed(limits, figures) { is_widest(figures, limits) }
+
+  // The same goes for a MAX or a MIN, and a reference is the nearest figure.
+  claim if @change is :rounded(size, rounded) {
+    single.is_acceptable(rounded.length, size, @allowed)
+      and single.is_shortest(rounded, size, @allowed)
+      and single.is_rounded_rightly(rounded, size)
+  }
+
+spec fn Converted.unit(self) -> Unit {
+  match @change {
+    :narrowed(_, figures) => figures.unit
+    :rounded(_, rounded) => rounded.unit
+  }
+}
 
 pub type Fit {
   pub readonly pair: Pair,
@@ -43,16 +70,28 @@ spec fn allowance(dimension: Dimension, source: Drawing, requested: Loss?) -> In
 spec fn is_refused(dimension: Dimension, source: Drawing, requested: Loss?) -> Bool {
   source.unit == :millimeter
     and allowance(dimension, source, requested) == 0
-    and not has_exact_inches(dimension.limits)
+    and not has_exact_inches(dimension.extent)
 }
 
-spec fn has_exact_inches(limits: Limits) -> Bool {
-  is_exact(limits.low, :inch, 18) and is_exact(limits.high, :inch, 18)
+spec fn has_exact_inches(extent: Extent) -> Bool {
+  match extent {
+    :limits(limits) => is_exact(limits.low, :inch, 18) and is_exact(limits.high, :inch, 18)
+    :single(size) => is_exact(size.length, :inch, 18)
+  }
+}
+
+spec fn is_worked_out(mating: Fit, hole: Converted, shaft: Converted) -> Bool {
+  hole.change is :narrowed(drawn_hole, new_hole)
+    and shaft.change is :narrowed(drawn_shaft, new_shaft)
+    and mating.drawn == fit.clearance(drawn_hole, drawn_shaft)
+    and mating.converted == fit.clearance(new_hole.limits, new_shaft.limits)
 }
 
 spec fn keeps_its_fit(hole: Converted, shaft: Converted) -> Bool {
-  drawn = fit.kind_of_parts(hole.drawn.limits, shaft.drawn.limits)
-  drawn == :transition or fit.kind_of_parts(hole.figures.limits, shaft.figures.limits) == drawn
+  :narrowed(drawn_hole, new_hole) = hole.change else return false
+  :narrowed(drawn_shaft, new_shaft) = shaft.change else return false
+  drawn = fit.kind_of_parts(drawn_hole, drawn_shaft)
+  drawn == :transition or fit.kind_of_parts(new_hole.limits, new_shaft.limits) == drawn
 }
 
 // `requested` replaces the drawing's allowance, but not one that a size has for itself.
@@ -71,7 +110,7 @@ pub fn convert(source: Drawing, requested: Loss?) -> Sheet {
     every name, dimension in source.dimensions {
       result.sizes.get(name) is some(size)
         and size.drawn == dimension
-        and size.figures.unit != source.unit
+        and size.unit() != source.unit
         and size.allowed == allowance(dimension, source, requested)
     }
   }
@@ -86,8 +125,7 @@ pub fn convert(source: Drawing, requested: Loss?) -> Sheet {
       result.fits[at].pair == pair
         and result.sizes.get(pair.hole) is some(hole)
         and result.sizes.get(pair.shaft) is some(shaft)
-        and result.fits[at].drawn == fit.clearance(hole.drawn.limits, shaft.drawn.limits)
-        and result.fits[at].converted == fit.clearance(hole.figures.limits, shaft.figures.limits)
+        and is_worked_out(result.fits[at], hole, shaft)
     }
   }
 
@@ -116,29 +154,39 @@ pub fn convert(source: Drawing, requested: Loss?) -> Sheet {
 }
 
 fn convert_size(drawn: Dimension, unit: Unit, allowed: Loss) -> Converted {
-  proved require drawing.is_drawable(drawn.limits, unit.other())
-  claim fails == (unit == :inch and allowed == 0 and not has_exact_inches(drawn.limits))
+  proved require drawing.can_be_drawn(drawn.extent, unit.other())
+  claim fails == (unit == :inch and allowed == 0 and not has_exact_inches(drawn.extent))
 
-  // Any loss above zero is enough for the finest tolerance that a drawing can state.
-  figures = conversion.convert(drawn.limits, unit, allowed) else fail Mistake {
+  // Any loss above zero is enough for the finest size that a drawing can state.
+  change = convert_extent(drawn.extent, unit, allowed) else fail Mistake {
     line: drawn.line,
     message: "`{drawn.name}` has no exact figures in {unit.plural}, so its max-loss can't be 0%",
   }
 
-  Converted { drawn, allowed, figures }
+  Converted { drawn, allowed, change }
+}
+
+fn convert_extent(extent: Extent, unit: Unit, allowed: Loss) -> Change? {
+  match extent {
+    :limits(limits) => :narrowed(limits, try conversion.convert(limits, unit, allowed))
+    :single(size) => :rounded(size, try single.convert(size, unit, allowed))
+  }
 }
 
 fn mate(hole: Converted, shaft: Converted) -> Fit {
-  claim result.drawn == fit.clearance(hole.drawn.limits, shaft.drawn.limits)
-  claim result.converted == fit.clearance(hole.figures.limits, shaft.figures.limits)
+  claim is_worked_out(result, hole, shaft)
 
   // Parts that always went together freely still do, and parts that always gripped still grip.
-  claim if hole.drawn.limits.low > shaft.drawn.limits.high { result.converted.least > 0 }
-  claim if hole.drawn.limits.high < shaft.drawn.limits.low { result.converted.most < 0 }
+  claim hole.drawn.extent is :limits(bore)
+    and shaft.drawn.extent is :limits(pin)
+    and (bore.low <= pin.high or result.converted.least > 0)
+    and (bore.high >= pin.low or result.converted.most < 0)
 
+  :narrowed(drawn_hole, new_hole) = hole.change else panic("a fit's sizes have two limits")
+  :narrowed(drawn_shaft, new_shaft) = shaft.change else panic("a fit's sizes have two limits")
   Fit {
     pair: Pair { shaft: shaft.drawn.name, hole: hole.drawn.name },
-    drawn: fit.clearance(hole.drawn.limits, shaft.drawn.limits),
-    converted: fit.clearance(hole.figures.limits, shaft.figures.limits),
+    drawn: fit.clearance(drawn_hole, drawn_shaft),
+    converted: fit.clearance(new_hole.limits, new_shaft.limits),
   }
 }

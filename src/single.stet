@@ -1,6 +1,6 @@
 // Converts a size that has a single figure and no tolerance: a MAX, a MIN or a reference.
 import ./conversion { Loss }
-import ./length { Length, Places, Unit, is_exact, max_places }
+import ./length { Length, Places, Unit, is_exact, max_places, reads_as }
 
 pub table Kind | word: Str {
   maximum      | "MAX"
@@ -96,4 +96,34 @@ pub fn convert(drawn: Single, unit: Unit, allowed: Loss) -> Rounded? {
   }
 
   none
+}
+
+// Whether `text` is a figure that reads as this length, and then the word for its kind.
+pub spec fn reads_as_single(
+  text: [u8],
+  kind: Kind,
+  length: Int,
+  unit: Unit,
+  places: Places,
+) -> Bool {
+  word: [u8] = match kind {
+    :maximum => " MAX"
+    :minimum => " MIN"
+    :reference => " REF"
+  }
+
+  text.ends_with(word) and reads_as(text[..text.size - 4], length, unit, places)
+}
+
+// Writes it in the unit that it was drawn in, with no trailing zeros, as in 0.03 MAX.
+pub fn Single.text(self, unit: Unit) -> Text {
+  claim any places: Places { reads_as_single(result, @kind, @length, unit, places) }
+
+  "{unit.shortest(@length)} {@kind.word}"
+}
+
+pub fn Rounded.text(self, kind: Kind) -> Text {
+  claim reads_as_single(result, kind, @length, @unit, @places)
+
+  "{@unit.figure(@length, @places)} {kind.word}"
 }

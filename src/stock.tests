@@ -53,6 +53,8 @@ test "an item may have Ø, but no other part of a callout" {
   expect names_within(".500 to .502", "rod: {each("Ø", "⌀ ")}.5 in") == ["rod"]
   expect refusal("rod: {each("4X .5 in", "R.5 in", ".5 in THRU", ".5 in TYP")}")
     .starts_with("1: expected a size")
+  expect refusal("rod: {each(".5 in MAX", ".5 in MIN", ".5 in REF", "(.5 in)")}")
+    .starts_with("1: expected a size")
 }
 
 test "a list whose lines end with a carriage return loses no item" {
