@@ -19,6 +19,13 @@ pub table Closing | word: Str {
 // The parts of a callout that change no limits. The count is kept as it was typed, with its X.
 pub data Marks { count: Text? = none, symbol: Symbol? = none, closing: List<Closing> = [] }
 
+// Writes a callout that has these marks.
+pub fn Marks.around(self, size: Str) -> Text {
+  count = if @count is some(typed) { "{typed} " } else { "" }
+  closing = @closing.map(mark => " {mark.word}").join("")
+  "{count}{@symbol?.text else ""}{size}{closing}"
+}
+
 pub type Stated = ranged(Written) | single(Single)
 pub data Callout { marks: Marks, size: Stated }
 

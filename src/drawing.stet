@@ -18,6 +18,7 @@ pub data Dimension {
   written: Text,
   marks: Marks,
   implied_deviation: Length?,  // This is none unless its tolerance was implied.
+  nominal: Length?,            // The figure that its tolerance is measured from, if there is one.
   extent: Extent,
   max_loss: Loss?,  // This overrides any other allowance.
 }
@@ -186,12 +187,15 @@ fn Drawing.add_dimension(edit self, line: Line, name: Str, text: Str) {
       and added.marks == found.marks
       and match found.size {
         :single(size) => added.extent == :single(size) and added.implied_deviation is none
-        :ranged(:toleranced(given)) => {
-          added.extent == :limits(given) and added.implied_deviation is none
+        :ranged(:toleranced(given, given_nominal)) => {
+          added.extent == :limits(given)
+            and added.nominal == given_nominal
+            and added.implied_deviation is none
         }
         :ranged(:alone(figure)) => {
           @tolerances.deviation(figure.form, @unit) is some(deviation)
             and added.implied_deviation == deviation
+            and added.nominal == figure.length
             and added.extent is :limits(limits)
             and limits.low == figure.length - deviation
             and limits.high == figure.length + deviation
@@ -213,17 +217,19 @@ fn Drawing.add_dimension(edit self, line: Line, name: Str, text: Str) {
 
   (written, clause) = text.cut(',')
   max_loss = if clause is some(after) { some(parse_own_loss(line, after)) } else { none }
-  var implied_deviation: Length? = none
+  var implied_deviation: Length? = none, nominal: Length? = none
   parsed = callout.parse(written, @unit)
   extent: Extent = match parsed.size {
     :single(size) => :single(size)
-    :ranged(:toleranced(given)) => {
+    :ranged(:toleranced(given, given_nominal)) => {
+      nominal = given_nominal
       proof written_limits_are_drawable(given, @unit)
       :limits(given)
     }
     :ranged(:alone(figure)) => {
       deviation = @implied_deviation(line, name, figure.form)
       implied_deviation = deviation
+      nominal = figure.length
       proof implied_limits_are_drawable(@tolerances, figure, deviation, @unit)
       :limits(notation.plus_minus(figure.length, deviation))
     }
@@ -239,6 +245,7 @@ fn Drawing.add_dimension(edit self, line: Line, name: Str, text: Str) {
     written: written.words().list().join(" "),
     marks: parsed.marks,
     implied_deviation,
+    nominal,
     extent,
     max_loss,
   }

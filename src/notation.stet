@@ -4,7 +4,7 @@ import ./conversion { Limits, Loss }
 import ./length { Length, Places, Unit, ticks_in }
 
 // This is fewer than a converted figure may have, so that there are always places to add.
-const max_written_places = 12
+pub const max_written_places = 12
 
 const digits = ascii_set("0123456789")
 const blanks = ascii_set(" \t")
@@ -33,8 +33,8 @@ pub table Problem | message: Str {
 pub type Form = decimal(Places) | fraction
 pub data Figure { length: Length, form: Form }
 
-// A figure by itself leaves its tolerance to the caller.
-pub type Written = alone(Figure) | toleranced(Limits)
+// A figure by itself leaves its tolerance to the caller. Two limits have no nominal.
+pub type Written = alone(Figure) | toleranced(Limits, nominal: Length?)
 
 // Whether the length is exact in 12 places.
 pub spec fn is_writable(length: Int, unit: Unit) -> Bool {
@@ -56,7 +56,7 @@ pub fn parse_figures(text: Str, unit: Unit) -> Written {
       :alone(figure) => {
         is_writable(figure.length, unit) and figure.form is :fraction | :decimal(0..=12)
       }
-      :toleranced(limits) => is_writable(limits.low, unit) and is_writable(limits.high, unit)
+      :toleranced(limits, _) => is_writable(limits.low, unit) and is_writable(limits.high, unit)
     }
   }
 
@@ -64,9 +64,9 @@ pub fn parse_figures(text: Str, unit: Unit) -> Written {
   first = read_figure(edit input, unit)
   if input.skip_to_token() is none { return :alone(first) }
 
-  limits = read_limits(edit input, first, unit)
+  (limits, nominal) = read_limits(edit input, first, unit)
   if input.skip_to_token() is not none { fail Problem.not_a_size }
-  :toleranced(limits)
+  :toleranced(limits, nominal)
 }
 
 // Reads a title block's tolerance, such as ±.01.
@@ -80,20 +80,20 @@ pub fn parse_plus_minus(text: Str, unit: Unit) -> Length {
   figure.length
 }
 
-// Reads what follows a size's first figure.
-fn read_limits(edit input: Scanner, first: Figure, unit: Unit) -> Limits {
+// Reads what follows a size's first figure. That figure is its nominal, unless it's a limit.
+fn read_limits(edit input: Scanner, first: Figure, unit: Unit) -> (Limits, Length?) {
   proved require is_writable(first.length, unit)
   claim if succeeds {
-    is_writable(result.low, unit) and is_writable(result.high, unit)
+    is_writable(result.0.low, unit) and is_writable(result.0.high, unit)
   }
 
   nominal = first.length
   if eat_plus_minus(edit input) {
-    return plus_minus(nominal, read_figure(edit input, unit).length)
+    return (plus_minus(nominal, read_figure(edit input, unit).length), nominal)
   }
 
   if input.eat_token("to") {
-    return between(nominal, read_figure(edit input, unit).length)
+    return (between(nominal, read_figure(edit input, unit).length), none)
   }
 
   if input.eat_token("/") {
@@ -105,13 +105,13 @@ fn read_limits(edit input: Scanner, first: Figure, unit: Unit) -> Limits {
       fail if unit == :inch { Problem.slashed_whole } else { Problem.shortened_limit }
     }
 
-    return between(nominal, second.length)
+    return (between(nominal, second.length), none)
   }
 
   one = read_deviation(edit input, unit)
   if input.skip_to_token() is none { fail Problem.one_deviation }
   _ = input.eat_token("/")
-  between(nominal + one, nominal + read_deviation(edit input, unit))
+  (between(nominal + one, nominal + read_deviation(edit input, unit)), nominal)
 }
 
 pub fn plus_minus(nominal: Length, deviation: Length) -> Limits {

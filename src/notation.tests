@@ -4,7 +4,7 @@ import sim
 fn parsed(text: Str, unit: Unit = :inch) -> Text {
   match parse_size(text, unit) {
     :alone(figure) => shown(figure.length, unit)
-    :toleranced(limits) => "{shown(limits.low, unit)} to {shown(limits.high, unit)}"
+    :toleranced(limits, _) => "{shown(limits.low, unit)} to {shown(limits.high, unit)}"
   }
 }
 

@@ -2,7 +2,7 @@
 import ./conversion { Figures, Limits, Loss, is_shortest, is_widest }
 import ./drawing { Dimension, Drawing, Extent, Pair }
 import ./fit { Clearance }
-import ./length { Unit, is_exact }
+import ./length { Places, Unit, is_exact }
 import ./lines { Mistake }
 import ./single { Rounded, Single }
 
@@ -47,6 +47,13 @@ spec fn Converted.unit(self) -> Unit {
   match @change {
     :narrowed(_, figures) => figures.unit
     :rounded(_, rounded) => rounded.unit
+  }
+}
+
+pub fn Converted.places(self) -> Places {
+  match @change {
+    :narrowed(_, figures) => figures.places
+    :rounded(_, rounded) => rounded.places
   }
 }
 

@@ -22,7 +22,7 @@ fn parse_item(line: Line) -> Item {
   // An item has all of the tolerance that was listed, and no other.
   claim if succeeds {
     last notation.parse_size returned size and match size {
-      :toleranced(limits) => result.limits == limits and not result.is_nominal
+      :toleranced(limits, _) => result.limits == limits and not result.is_nominal
       :alone(figure) =>
         result.limits.low == figure.length == result.limits.high and result.is_nominal
     }
@@ -43,7 +43,7 @@ fn parse_item(line: Line) -> Item {
 
   written = size.words().list().join(" ")
   match notation.parse_size(size, unit) {
-    :toleranced(limits) => Item { name, written, limits, is_nominal: false }
+    :toleranced(limits, _) => Item { name, written, limits, is_nominal: false }
     :alone(figure) => {
       Item {
         name,

@@ -1,0 +1,151 @@
+// Writes a converted drawing, in the notation that drawings are read in.
+import ./conversion { Figures, Limits }
+import ./drawing { Pair }
+import ./length { Length, Places, Unit, is_exact, reads_as, reads_as_range }
+import ./lines { Mistake }
+import ./notation { max_written_places }
+import ./sheet { Converted, Sheet }
+import ./single
+
+pub fn text(converted: Sheet) -> Text {
+  // It refuses only a size with more places than a drawing may have, and gives its line.
+  claim fails == any _, size in converted.sizes { size.places() > 12 }
+  claim if fails Mistake { line, .. } {
+    any _, size in converted.sizes { size.drawn.line == line and size.places() > 12 }
+  }
+
+  claim if succeeds { result == drawing_lines(converted).join("") }
+
+  unit = converted.drawn_in.other()
+  for _, size in converted.sizes {
+    if size.places() > max_written_places {
+      fail Mistake {
+        line: size.drawn.line,
+        message: "`{size.drawn.name}` needs {size.places()} decimal places in {unit.plural}, "
+          + "and a drawing can have only {max_written_places}",
+      }
+    }
+  }
+
+  drawing_lines(converted).join("")
+}
+
+fn drawing_lines(converted: Sheet) -> List<Text> {
+  // It has the other unit, each size and then each fit, in the drawing's order, and nothing else.
+  claim result.size == 1 + converted.sizes.size + converted.fits.size
+  claim result[0] == if converted.drawn_in == :inch { "units mm\n" } else { "units in\n" }
+  claim every at, size in converted.sizes.values() { result[1 + at] == size_line(size) }
+  claim every at, mating in converted.fits {
+    result[1 + converted.sizes.size + at] == fit_line(mating.pair)
+  }
+
+  units: List<Text> = ["units {converted.drawn_in.other().symbol}\n"]
+  sizes = converted.sizes.map((_, size) => size_line(size))
+  units + sizes + converted.fits.map(mating => fit_line(mating.pair))
+}
+
+fn size_line(size: Converted) -> Text {
+  "{size.drawn.name}: {size.drawn.marks.around(size_text(size))}\n"
+}
+
+fn fit_line(pair: Pair) -> Text {
+  // A fit's names are split at " in ", which a shaft named `dowel 1/2 in` would otherwise supply.
+  gap = if pair.shaft.ends_with(" in") { "\t" } else { "" }
+  "fit {pair.shaft}{gap} in {pair.hole}\n"
+}
+
+fn size_text(size: Converted) -> Text {
+  // Whoever reads it finds exactly the converted limits.
+  claim match size.change {
+    :rounded(drawn, rounded) => {
+      single.reads_as_single(result, drawn.kind, rounded.length, rounded.unit, rounded.places)
+    }
+    :narrowed(drawn, figures) => {
+      if size.drawn.nominal is some(nominal) {
+        reads_as_toleranced(result, convert_nominal(nominal, drawn, figures), figures)
+      } else {
+        reads_as_range(
+          result, figures.limits.low, figures.limits.high, figures.unit, figures.places,
+        )
+      }
+    }
+  }
+
+  match size.change {
+    :rounded(drawn, rounded) => rounded.text(drawn.kind)
+    :narrowed(drawn, figures) => {
+      nominal = size.drawn.nominal else return figures.text()
+      toleranced(convert_nominal(nominal, drawn, figures), figures)
+    }
+  }
+}
+
+fn convert_nominal(nominal: Length, drawn: Limits, figures: Figures) -> Length {
+  spec limits = figures.limits
+  spec step = figures.unit.step(figures.places)
+  spec was_good = drawn.low <= nominal <= drawn.high
+  claim is_exact(result, figures.unit, figures.places)
+
+  // It's the nearest figure, with a tie going up, unless that takes a good nominal out of limits.
+  claim if was_good and nominal < limits.low {
+    result == limits.low
+  } else if was_good and nominal > limits.high {
+    result == limits.high
+  } else {
+    -step < 2 * (result - nominal) <= step
+  }
+
+  // A shop that aims for the nominal still makes a good part, if it would have before.
+  claim if was_good { limits.low <= result <= limits.high }
+
+  nearest = figures.unit.round_nearest(nominal, figures.places)
+  if nominal < drawn.low or nominal > drawn.high { return nearest }
+  nearest.clamp(figures.limits.low, figures.limits.high)
+}
+
+// Whether `text` is this nominal, with the tolerance that gives exactly these limits.
+spec fn reads_as_toleranced(text: [u8], nominal: Int, figures: Figures) -> Bool {
+  Figures { limits, unit, places } = figures
+  above = limits.high - nominal
+  below = limits.low - nominal
+  if above == -below {
+    any at in 0..text.size - 3 {
+      text[at..at + 3] == " ±"
+        and reads_as(text[..at], nominal, unit, places)
+        and reads_as(text[at + 3..], above, unit, places)
+    }
+  } else {
+    any first in 0..text.size, second in first + 1..text.size {
+      text[first] == ' '
+        and text[second] == ' '
+        and reads_as(text[..first], nominal, unit, places)
+        and reads_as_deviation(text[first + 1..second], above, unit, places)
+        and reads_as_deviation(text[second + 1..], below, unit, places)
+    }
+  }
+}
+
+fn toleranced(nominal: Length, figures: Figures) -> Text {
+  claim reads_as_toleranced(result, nominal, figures)
+
+  Figures { limits, unit, places } = figures
+  figure = unit.figure(nominal, places)
+  above = limits.high - nominal
+  below = limits.low - nominal
+  if above == -below { return "{figure} ±{unit.figure(above, places)}" }
+  "{figure} {deviation_text(above, unit, places)} {deviation_text(below, unit, places)}"
+}
+
+spec fn reads_as_deviation(text: [u8], deviation: Int, unit: Unit, places: Places) -> Bool {
+  if deviation == 0 { return text == "0" }
+  if deviation < 0 { return reads_as(text, deviation, unit, places) }
+  text.starts_with("+") and reads_as(text[1..], deviation, unit, places)
+}
+
+fn deviation_text(deviation: i128, unit: Unit, places: Places) -> Text {
+  claim reads_as_deviation(result, deviation, unit, places)
+
+  if deviation == 0 { return "0" }
+  figure = unit.figure(deviation, places)
+  if deviation > 0 { "+{figure}" } else { figure }
+}
