@@ -1,4 +1,4 @@
-// drawing-limits [DRAWING] [--stock FILE]... [--max-loss PERCENT]
+// drawing-limits [DRAWING] [--stock FILE]... [--max-loss PERCENT] [--redraw]
 //
 // Converts a drawing's toleranced sizes between inches and millimeters.
 import cli
@@ -8,6 +8,7 @@ import ./conversion { Loss }
 import ./drawing
 import ./lines { Mistake }
 import ./notation
+import ./redraw
 import ./report
 import ./sheet
 import ./stock { Item }
@@ -17,10 +18,14 @@ data Options {
   drawing: cli.File?,     // the drawing, or standard input if there's none
   stock: List<cli.File>,  // a list of stock to match against each size
   max_loss: Percent?,     // how much of a tolerance may be given up (the drawing's figure, or 10%)
-}
+  is_redraw: Bool,        // print the converted drawing in place of the report
+} where not is_redraw or stock.is_empty(), "--redraw prints no stock, so it can't go with --stock"
 
 Options is cli.Cli {
-  drawing as "DRAWING", stock as "--stock FILE", max_loss as "--max-loss PERCENT"
+  drawing as "DRAWING",
+  stock as "--stock FILE",
+  max_loss as "--max-loss PERCENT",
+  is_redraw as "--redraw"
 }
 
 type Percent { loss: Loss }
@@ -68,7 +73,7 @@ fn read_all_stock(files: [cli.File]) -> List<Item> {
 }
 
 fn run(options: Options) {
-  // What's printed is the report of the drawing that was read, under the option that was given.
+  // What's printed is made from the drawing that was read, under the options that were given.
   claim before sheet.convert(parsed, requested) {
     last drawing.parse returned read
       and identical(read, parsed)
@@ -76,6 +81,7 @@ fn run(options: Options) {
   }
 
   claim before report.text(shown, _) { last sheet.convert returned made and identical(made, shown) }
+  claim before redraw.text(shown) { last sheet.convert returned made and identical(made, shown) }
 
   claim before report.text(_, items) {
     if options.stock.is_empty() {
@@ -85,11 +91,15 @@ fn run(options: Options) {
     }
   }
 
-  claim if succeeds {
+  claim if succeeds and not options.is_redraw {
     last report.text returned text and io.printed() == text.bytes
   }
 
-  // After a mistake in any file, there's no report.
+  claim if succeeds and options.is_redraw {
+    last redraw.text returned text and io.printed() == text.bytes
+  }
+
+  // After a mistake in any file, nothing is printed.
   claim if fails :mistake(_) | :read_failed(_) { io.with_stdout never called }
 
   source = read_text(options.drawing)
@@ -97,8 +107,14 @@ fn run(options: Options) {
     fail located(mistake, options.drawing)
   }
 
-  stock_list = if options.stock.is_empty() { none } else { some(read_all_stock(options.stock)) }
-  io.with_stdout(print => print(report.text(converted, stock_list))) catch e {
+  output = if options.is_redraw {
+    redraw.text(converted) catch mistake { fail located(mistake, options.drawing) }
+  } else {
+    stock_list = if options.stock.is_empty() { none } else { some(read_all_stock(options.stock)) }
+    report.text(converted, stock_list)
+  }
+
+  io.with_stdout(print => print(output)) catch e {
     fail Failure.write_failed("the output is incomplete: {e.text()}")
   }
 }

@@ -501,3 +501,84 @@ test "a mistake with a MAX, a MIN or a reference names its line" with scenarios 
       == refused(1, "part.txt:4: `b` has no exact figures in inches, so its max-loss can't be 0%")
   })
 }
+
+test "an inch drawing is redrawn in millimeters" with scenarios {
+  with_tool(() => {
+    write_file("part.txt", cover_plate)
+    expect run_command("part.txt --redraw") == printed("""
+      units mm
+      width: 63.50 ±0.25
+      plate: 9.53 +0.39 -0.40
+      holes: 4X Ø6.35 ±0.12 THRU
+      corners: 4X R6.4 +0.2 -0.3 TYP
+      fillet: R0.76 MAX
+      wall: 6.477 MIN
+      overall: 83.06 REF
+      bore: Ø12.700 to 12.725 THRU
+      pin: Ø12.687 0 -0.025
+      slot: 2X 9.525 +0.101 0 THRU TYP
+      fit pin in bore
+      """)
+  })
+}
+
+test "a metric drawing is redrawn in inches, under the option's allowance" with scenarios {
+  with_tool(() => {
+    input = """
+      units mm
+      bore: Ø20 +0.021/0
+      shaft: Ø20 -0.007 -0.020
+      key: 6 0 -0.03
+      length: 100 ±0.3
+      relief: R1 MAX
+      thread: 20 MIN
+      circle: 2X (Ø75) TYP
+      fit shaft in bore
+      """
+    expect run_command("--redraw --max-loss 25%", input: input) == printed("""
+      units in
+      bore: Ø0.7875 +0.0007 0
+      shaft: Ø0.7874 -0.0003 -0.0007
+      key: 0.2362 0 -0.0011
+      length: 3.937 ±0.011
+      relief: R0.03 MAX
+      thread: 0.79 MIN
+      circle: 2X Ø2.95 REF TYP
+      fit shaft in bore
+      """)
+  })
+}
+
+test "a size with too many places is refused only when it's redrawn" with scenarios {
+  with_tool(() => {
+    write_file("part.txt", "units mm\nwidth: 40 ±0.2\ngauge: 10 ±0.000000000001\n")
+    expect run_command("part.txt").exit_code == 0
+    expect run_command("part.txt --redraw") == refused(
+      1,
+      "part.txt:3: `gauge` needs 15 decimal places in inches, and a drawing can have only 12",
+    )
+  })
+}
+
+test "mistakes are refused in the same way with --redraw" with scenarios {
+  with_tool(() => {
+    for mistaken in ["a: wide", "a: 0 MAX", "fit a in gauge", "a: 10 to 11, max-loss 0%"] {
+      input = "units mm\ngauge: 10 ±0.000000000001\n{mistaken}"
+      plain = run_command("", input: input)
+      expect plain.exit_code == 1 and plain.stderr.contains("standard input:3:")
+      expect run_command("--redraw", input: input) == plain
+    }
+  })
+}
+
+test "--redraw with --stock is a wrong option, whatever the files hold" with scenarios {
+  with_tool(() => {
+    write_file("part.txt", "units in\nbore: .500\n")
+    write_file("stock.txt", "rod: .5 in\n")
+    for command in ["part.txt --redraw --stock stock.txt", "--stock x --redraw stock.txt"] {
+      result = run_command(command)
+      expect result.exit_code == 2 and result.stdout == ""
+      expect result.stderr.contains("can't go with --stock")
+    }
+  })
+}
