@@ -1,3 +1,6 @@
+import sim
+import ./conversion { Loss }
+
 fn redrawn(file: Str) -> Text {
   text(sheet.convert(drawing.parse(file), none)) catch mistake {
     return "{mistake.line}: {mistake.message}"
@@ -66,4 +69,95 @@ test "a shaft whose name ends with `in` is still the shaft when it's read back" 
   sizes = "dowel: 1.0\ndowel in: 2.0\nbore: 3.0\nin bore: 4.0"
   expect drawing.parse(redrawn("units in\n{sizes}\nfit dowel in\t in bore")).pairs
     == [Pair { shaft: "dowel in", hole: "bore" }]
+}
+
+// Redraws a drawing, and expects to find its converted limits, marks and fits when it's read back.
+fn expect_reads_back(converted: Sheet) {
+  again = drawing.parse(text(converted))
+  expect again.unit == converted.drawn_in.other()
+  expect again.pairs == converted.fits.map(mating => mating.pair)
+  expect again.dimensions.keys() == converted.sizes.keys()
+  for name, size in converted.sizes {
+    found = again.dimensions.get(name) else panic("they have the same names")
+    expect found.marks == size.drawn.marks and found.implied_deviation is none
+    match size.change {
+      :narrowed(_, figures) => expect found.extent == :limits(figures.limits)
+      :rounded(drawn, rounded) => {
+        expect found.extent is :single(one)
+          and one.kind == drawn.kind
+          and one.length == rounded.length
+      }
+    }
+  }
+}
+
+type WrittenPlaces = Int where 0 <= it <= max_written_places
+
+test "any size that's redrawn reads back as its converted limits" (
+  unit: Unit,
+  places: WrittenPlaces,
+  steps: (u16, u8, u8),
+  allowed: Loss,
+) {
+  step = unit.step(places)
+  small = unit.figure(step * steps.1, places)
+  large = unit.figure(step * (Int(steps.1) + steps.2 + 1), places)
+  nominal = unit.figure(step * (Int(steps.0) + steps.1 + steps.2 + 1), places)
+  sizes: List<Text> = [
+    "{nominal} ±{large}",
+    "{nominal} +{large} -{small}",
+    "{nominal} +0 -{large}",
+    "{nominal} +{large} +{small}",
+    "{nominal} -{small} -{large}",
+    "0 +{large} +{small}",
+    "{large} to {small}",
+    "{large} MAX",
+    "{small} MIN",
+    "{small} REF",
+  ]
+
+  for size in sizes {
+    marked =
+      sim.one_of(["", "2X ", "Ø", "10X ⌀", "R"]) + size + sim.one_of(["", " THRU", " TYP THRU"])
+    converted = sheet.convert(drawing.parse("units {unit.symbol}\na: {marked}"), max(allowed, 1))
+    if converted.sizes.any((_, one) => one.places() > 12) {
+      expect text(converted) fails Mistake { line: 2, .. }
+    } else {
+      expect_reads_back(converted)
+    }
+  }
+}
+
+test "the largest sizes read back" {
+  (unit, most) = each(("in", 1_000_000_000), ("mm", 25_400_000_000))
+  size = each("{most} +0 -1", "{most} -1 -2", "0 +{most} 0", "{most - 1} MIN", "({most})")
+  expect_reads_back(sheet.convert(drawing.parse("units {unit}\na: {size}"), each(1, 9999)))
+}
+
+const odd_names: List<Text> = [
+  "in",
+  "in a",
+  "a in",
+  "in in",
+  "a  in",
+  "a\tin",
+  "a\tin b",
+  "a in\u{a0}",
+  "1/2 in",
+  "a/",
+  "/a",
+  "a, b",
+  "4X R",
+  "fit a",
+  "\u{feff}a",
+]
+
+test "a fit between any two names reads back" {
+  shaft = each(odd_names)
+  for hole in odd_names {
+    if hole == shaft { continue }
+    source = drawing.parse("units in\n{shaft}: 1.0\n{hole}: 2.0\nfit {shaft}\t in \t{hole}")
+    expect source.pairs == [Pair { shaft, hole }]
+    expect_reads_back(sheet.convert(source, none))
+  }
 }
