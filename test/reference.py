@@ -1,5 +1,5 @@
 #!/usr/bin/env python3
-"""Checks every figure in $PROGRAM's report of random drawings against exact fractions.
+"""Checks every figure in $PROGRAM's reports and redrawings of random drawings against exact fractions.
 
 It makes the numbers first and writes them out afterward, so it has no parser to share a mistake.
 """
@@ -53,7 +53,7 @@ def implied(tolerances, form):
 
 
 def random_size(unit, tolerances):
-    """Returns how a size is written, its two limits, and any deviation that was implied."""
+    """Returns how a size is written, its two limits, any deviation that was implied, and any nominal."""
     places = rng.choice(PLACES)
     is_fraction = unit == "in" and rng.random() < 0.2
     step = Fraction(1, 64 if is_fraction else 10**places)
@@ -63,19 +63,19 @@ def random_size(unit, tolerances):
     below, above = rng.randint(0, 30) * step, rng.randint(1, 30) * step
     low, high = nominal - below, nominal + above
     ways = [
-        (f"{show(nominal)} ±{show(above)}", nominal - above, high),
-        (f"{show(nominal)} +{show(above)} -{show(below)}", low, high),
-        (f"{show(low)} to {show(high)}", low, high),
-        (f"{show(nominal)} +{show(above + below)}/+{show(below)}", nominal + below, high + below),
+        (f"{show(nominal)} ±{show(above)}", nominal - above, high, nominal),
+        (f"{show(nominal)} +{show(above)} -{show(below)}", low, high, nominal),
+        (f"{show(low)} to {show(high)}", low, high, None),
+        (f"{show(nominal)} +{show(above + below)}/+{show(below)}", nominal + below, high + below, nominal),
     ]
-    ways = [(*way, None) for way in ways]
+    ways = [(written, least, most, None, middle) for written, least, most, middle in ways]
     if places and not is_fraction:
-        ways.append((f"{show(high)}/{show(low)}", low, high, None))
+        ways.append((f"{show(high)}/{show(low)}", low, high, None, None))
     alone = show(nominal)
     form = "fraction" if "/" in alone else form_name(len(alone.partition(".")[2]))
     deviation = implied(tolerances, form)
     if deviation and deviation <= nominal:
-        ways += [(alone, nominal - deviation, nominal + deviation, deviation)] * 2
+        ways += [(alone, nominal - deviation, nominal + deviation, deviation, nominal)] * 2
     return rng.choice(ways)
 
 
@@ -118,7 +118,7 @@ def report(lines, options, stock):
 def random_stock():
     """Returns how an item is written, and its limits in millimeters."""
     unit = rng.choice(["in", "mm"])
-    written, low, high, deviation = random_size(unit, {})
+    written, low, high, deviation, _ = random_size(unit, {})
     if deviation:
         low = high = Fraction(written)
     return f"{written} {unit}", low * MILLIMETERS[unit], high * MILLIMETERS[unit]
@@ -164,7 +164,7 @@ def check(unit, other, count, forms=(), has_max_loss=False, has_option=False):
     assert [row[0] for row in size_rows] == list(sizes)
     for row in size_rows:
         name, written_cell, drawn_cell, converted_cell, lost, allowed = row
-        written, low, high, deviation, percent = sizes[name]
+        written, low, high, deviation, _, percent = sizes[name]
         first, last, places = shortest(low * scale, high * scale, percent)
         share = 1 - (last - first) / ((high - low) * scale)
         note = f" (implied ±{decimal(deviation, 13).rstrip('0').rstrip('.')})" if deviation else ""
@@ -199,9 +199,104 @@ def check(unit, other, count, forms=(), has_max_loss=False, has_option=False):
     assert sum(item != "(none)" for _, item, _, _ in expected) > count / 50
 
 
+def nearest(value, places):
+    return Fraction(math.floor(value * 10**places + Fraction(1, 2)), 10**places)
+
+
+def trimmed(value):
+    return decimal(value, 18).rstrip("0").rstrip(".")
+
+
+def random_single(unit, scale, percent):
+    """Returns a MAX, a MIN or a reference, its Limits cells, its share lost, and its places."""
+    word, places = rng.choice(["MAX", "MIN", "REF"]), rng.choice(PLACES)
+    value = Fraction(rng.randint(word == "MAX", rng.choice([3, 300, 10**8])), 10**places)
+    figure, last_place = decimal(value, places), Fraction(1, 10**places)
+    if unit == "in" and rng.random() < 0.3:
+        value = rng.choice([0, 0, 3]) + Fraction(rng.randint(1, 15), rng.choice([16, 128, 4096]))
+        figure, last_place = mixed(value), Fraction(1, 64)
+    exact = value * scale
+    for places in itertools.count():
+        step = Fraction(1, 10**places)
+        down, up = math.floor(exact / step) * step, math.ceil(exact / step) * step
+        rounded = {"MAX": down, "MIN": up, "REF": nearest(exact, places)}[word]
+        share = abs(rounded - exact) / (last_place * scale)
+        if share <= percent / 100 and (word, rounded) != ("MAX", 0):
+            return f"{figure} {word}", f"{trimmed(value)} {word}", f"{trimmed(rounded)} {word}", share, places
+
+
+def callout(nominal, low, high, first, last, places):
+    """Returns how a size with two limits is redrawn. Its drawn figures are in the new unit."""
+    if nominal is None:
+        return f"{decimal(first, places)} to {decimal(last, places)}"
+    middle = nearest(nominal, places)
+    if low <= nominal <= high and not first <= middle <= last:
+        middle = min(first, last, key=lambda limit: abs(limit - middle))
+    if last - middle == middle - first:
+        return f"{decimal(middle, places)} ±{decimal(last - middle, places)}"
+    deviations = [("+" * (gap > 0) + decimal(gap, places)) if gap else "0" for gap in (last - middle, first - middle)]
+    return " ".join([decimal(middle, places), *deviations])
+
+
+def check_callouts(unit, other, count):
+    """Checks the report of a drawing with callouts, its redrawing, and the report of that."""
+    scale = MILLIMETERS[unit] / MILLIMETERS[other]
+    percents = ["0.01", "1", "10", "10", "50", "99.99"] + (["0"] if unit == "in" else [])
+    lines, rows, redrawn, too_fine, mating = {}, {}, {}, [], []
+    for name in (f"s{n}" for n in range(count)):
+        percent = rng.choice(percents)
+        start, symbol = rng.choice(["", "", "2X ", "144X "]), rng.choice(["", "Ø", "⌀", "R"])
+        end = rng.choice(["", "", " THRU", " TYP", " THRU TYP", " TYP THRU"])
+        note = ""
+        if rng.random() < 0.4:
+            written, before, after, share, places = random_single(unit, scale, Fraction(percent))
+            size, body = after, symbol + written
+            if written.endswith("REF") and rng.random() < 0.5:
+                body = f"({body[:-4]})"
+        else:
+            written, low, high, deviation, nominal = random_size(unit, {})
+            first, last, places = shortest(low * scale, high * scale, Fraction(percent))
+            size = callout(nominal and nominal * scale, low * scale, high * scale, first, last, places)
+            before, after = (low, high), f"{decimal(first, places)} to {decimal(last, places)}"
+            share, body = 1 - (last - first) / ((high - low) * scale), symbol + written
+            note = f" (implied ±{trimmed(deviation)})" if deviation else ""
+            mating += [name] * (symbol != "R")
+        lines[name] = f"{name}: {start}{body}{end}, max-loss {percent}%"
+        rows[name] = [name, start + body + end + note, before, after, Fraction(math.ceil(share * 10000), 100)]
+        redrawn[name] = f"{name}: {start}{symbol}{size}{end}"
+        too_fine += [name] * (places > 12)
+
+    def limits(cell):
+        return span(cell) if " to " in cell else cell
+
+    kept = [name for name in lines if name not in too_fine]
+    pairs = [rng.sample([name for name in mating[:200] if name not in too_fine], 2) for _ in range(50)]
+    fits = [f"fit {shaft} in {hole}" for shaft, hole in pairs]
+    whole = [f"units {unit}", *lines.values(), *fits]
+    size_rows, fit_rows, stock_rows = report(whole, [], {})
+    assert [[*row[:2], limits(row[2]), row[3], Fraction(row[4][:-1])] for row in size_rows] == list(rows.values())
+    assert stock_rows == [[name, "(none)"] for name in mating]
+
+    result = run(whole, ["--redraw"])
+    assert (result.returncode, result.stdout) == (1, "")
+    assert result.stderr.startswith(f"drawing-limits: drawing:{list(lines).index(too_fine[0]) + 2}: "), result.stderr
+
+    result = run([f"units {unit}", *(lines[name] for name in kept), *fits], ["--redraw"])
+    assert (result.returncode, result.stderr) == (0, ""), result.stderr
+    expected = [f"units {other}", *(redrawn[name] for name in kept), *fits]
+    for line, wanted in itertools.zip_longest(result.stdout.splitlines(), expected):
+        assert line == wanted, (line, wanted)
+
+    sizes_again, fits_again, _ = report(expected, [], {})
+    assert [(row[0], limits(row[2])) for row in sizes_again] == [(name, limits(rows[name][3])) for name in kept]
+    assert [row[:3] for row in fits_again] == [[*row[:2], row[3]] for row in fit_rows]
+
+
 every_form = [*map(form_name, PLACES), "fraction"]
 title_blocks = [[], ["fraction"], ["X"], [".XX", ".XXX"], every_form]
 for units in ("in", "mm"), ("mm", "in"):
     check(*units, 5000)
     for choices in itertools.product(title_blocks, [False, True], [False, True]):
         check(*units, 200, *choices)
+for units in ("in", "mm"), ("mm", "in"):
+    check_callouts(*units, 5000)

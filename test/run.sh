@@ -32,6 +32,12 @@ expect_exit 0 "$PROGRAM" large
 [ "$(grep -c 'implied' out)" = 200000 ] || { echo "sizes are missing"; exit 1; }
 [ "$(grep -c ' clearance$' out)" = 199999 ] || { echo "fits are missing"; exit 1; }
 
+expect_exit 0 "$PROGRAM" large --redraw
+mv out redrawn
+[ "$(grep -c '±\| -' redrawn)" = 200000 ] || { echo "redrawn sizes are missing"; exit 1; }
+expect_exit 0 "$PROGRAM" redrawn
+[ "$(grep -c ' clearance$' out)" = 199999 ] || { echo "redrawn fits are missing"; exit 1; }
+
 printf 'units in\nwidth: wide\n' > mistaken
 expect_exit 1 "$PROGRAM" mistaken
 expect_text err 'mistaken:2: expected a size'
