@@ -7,11 +7,18 @@ import ./notation { max_written_places }
 import ./sheet { Converted, Sheet }
 import ./single
 
+spec fn is_too_fine(size: Converted) -> Bool {
+  match size.change {
+    :narrowed(_, figures) => figures.places > 12
+    :rounded(_, rounded) => rounded.places > 12
+  }
+}
+
 pub fn text(converted: Sheet) -> Text {
   // It refuses only a size with more places than a drawing may have, and gives its line.
-  claim fails == any _, size in converted.sizes { size.places() > 12 }
+  claim fails == any _, size in converted.sizes { is_too_fine(size) }
   claim if fails Mistake { line, .. } {
-    any _, size in converted.sizes { size.drawn.line == line and size.places() > 12 }
+    any _, size in converted.sizes { size.drawn.line == line and is_too_fine(size) }
   }
 
   claim if succeeds { result == drawing_lines(converted).join("") }
@@ -45,6 +52,8 @@ fn drawing_lines(converted: Sheet) -> List<Text> {
 }
 
 fn size_line(size: Converted) -> Text {
+  claim result.starts_with(size.drawn.name + ": ") and result.contains(size_text(size))
+
   "{size.drawn.name}: {size.drawn.marks.around(size_text(size))}\n"
 }
 

@@ -181,6 +181,7 @@ fn convert_extent(extent: Extent, unit: Unit, allowed: Loss) -> Change? {
 }
 
 fn mate(hole: Converted, shaft: Converted) -> Fit {
+  proved require hole.drawn.can_mate() and shaft.drawn.can_mate()
   claim is_worked_out(result, hole, shaft)
 
   // Parts that always went together freely still do, and parts that always gripped still grip.

@@ -73,6 +73,18 @@ pub fn convert(drawn: Single, unit: Unit, allowed: Loss) -> Rounded? {
     }
   }
 
+  // If any loss is allowed, it converts every figure of up to 12 places but a MAX of zero.
+  claim if allowed > 0
+      and drawn.last_place >= 10_000_000
+      and (drawn.kind != :maximum or drawn.length >= 10_000_000) {
+    result is not none
+  }
+
+  // With no loss allowed, it converts just the lengths that have exact figures.
+  claim if allowed == 0 and (drawn.kind != :maximum or drawn.length > 0) {
+    (result is not none) == is_exact(drawn.length, unit, 18)
+  }
+
   // The shop can't make a part that the drawing rejects, and can always make one under a MAX.
   claim if result is some(rounded) {
     every part: Length {
