@@ -103,6 +103,15 @@ pub fn convert(drawn: Single, unit: Unit, allowed: Loss) -> Rounded? {
       :reference => unit.round_nearest(drawn.length, places)
     }
 
+    // No other figure with this many places is a better choice.
+    prove every other: Length {
+      if is_exact(other, unit, places) and is_acceptable(other, drawn, allowed) {
+        is_acceptable(length, drawn, allowed)
+      }
+    } by {
+      cases places
+    }
+
     if drawn.kind == :maximum and length == 0 { continue }
     if share_lost(drawn, length) <= allowed { return Rounded { length, unit, places } }
   }
