@@ -1,6 +1,6 @@
 # drawing-limits
 
-Converts a drawing's toleranced sizes from inches to millimeters, or back. It rounds each pair of limits inward, to the fewest decimal places that keep enough of the tolerance. It prints both systems, the clearances of paired holes and shafts, and the stock that falls within the limits.
+Converts a drawing's toleranced sizes from inches to millimeters, or back. It rounds each pair of limits inward, to the fewest decimal places that keep enough of the tolerance. It prints both systems, the clearances of paired holes and shafts, and the stock that falls within the limits. Or it writes the converted drawing for the shop.
 
     stet build    # writes the program to tmp/main
     tmp/main samples/bracket.txt --stock samples/stock.txt
@@ -58,46 +58,77 @@ fit pin in bore
 | plus or minus | `2.50 ±.01` or `1/2 +/-1/64` |
 | two deviations | `.375 +.004 -0`, `.375 +.003/+.001` or `12 0 -0.043` |
 | two limits, in either order | `.4985 to .4995` or `.5010/.5000` |
+| one limit | `.03 MAX` or `.25 MIN` |
+| no limit, as a reference | `1.50 REF`, `(1.50)` or `(Ø1.50)` |
 
+- **A callout** may begin with a count and a space, and then `Ø` or `R`, and may end with `THRU`, `TYP` or both, as in `4X Ø.250 THRU, max-loss 2%`. These change no limits. They're in capitals, and a stock list takes only the `Ø`.
+- **A MAX, a MIN or a reference** has one figure and no tolerance, and a MAX can't be zero. A MAX is rounded down, but never to zero, a MIN up, and a reference to the nearest, with a tie going up. Its allowance and Lost are shares of one unit in its last written place, or of 1/64 inch for a fraction or a mixed number. So at 10%, `.03 MAX` may move .001 inch, and becomes `0.76 MAX`.
 - **A limit after a slash** can't be a whole number, in a drawing or a stock list. `24.95/98` is refused, and so is `24.98/25`, which is written `24.98/25.00`, `25/24.98` or `24.98 to 25`. A deviation can, as in `20 +0.021/0`. A limit that begins with a point is read as it stands, so `24.95/.98` is 0.98 to 24.95, and isn't short for 24.98.
 - **Implied tolerances** come from the `tolerance` lines, for `X`, `.X`, `.XX` and so on, and for `fraction`. If the drawing has none for `X` or for decimals, a decimal may vary by half of its last place, so 2.50 is ±0.005. Any other size without a tolerance is refused.
 - **A general tolerance** needs those lines too. A size whose name ends with the word `tolerance` or `tolerances` is refused, as `General Tolerance: .001` is, while `tolerance ring` is a size. Other wordings aren't caught: `general tol: .001` is a size, with its own row in the report, and sets no tolerance.
 - **`max-loss`** is how much of a tolerance the conversion may give up. A size's own figure comes first, then `--max-loss`, then the drawing's, and then 10%. If `--max-loss` is repeated, the last counts. Millimeters seldom have exact inches, so 0% may be refused in that direction.
-- **`fit SHAFT in HOLE`** pairs two sizes from the lines above it.
+- **`fit SHAFT in HOLE`** pairs two sizes from the lines above it. Neither can be a radius, a MAX, a MIN or a reference, and those have no row in the stock table.
 - **A comment** begins at a line's first `//`, in either kind of file. If that has a digit directly before it, and a digit or a point directly after it, the line is refused, as `.5010//.5000` is. With a space or a unit beside the slashes, as in `.5010 //.5000`, it's a comment.
 - **A stock list** has a line such as `ground rod: 12 +0 -0.011 mm` for each item, in either unit. A line with a second colon is refused, so other details go in a comment, as in `rod: .5 in // length: 36 in`. An item's size is what follows its only colon, so `rod .5 in, length: 36 in` is 36 inches. An item matches if all of its tolerance is within the drawn limits. The report notes one that's outside the narrower converted limits, or that lists no tolerance. Only sizes are compared, so a drill can match a pin.
 - **Several stock lists,** as in `--stock bar.txt --stock drills.txt`, are searched as if they were one, in the order given. An item that's listed twice is shown twice.
 
+## The converted drawing
+`--redraw` prints this in place of the report, and can't go with `--stock`:
+
+    tmp/main samples/bracket.txt --redraw
+
+```
+units mm
+width: 63.50 ±0.25
+thickness: 6.35 ±0.39
+slot: 9.525 +0.101 0
+bore: 12.700 to 12.725
+pin: 12.662 to 12.687
+fit pin in bore
+```
+
+- A callout keeps its count, symbol and closing words. Comments, the rest of the title block and each size's `max-loss` are left out.
+- Two limits, a MAX, a MIN and a reference are written as in the report's converted Limits column.
+- Any other size has its drawn nominal, rounded to the converted limits' places, with a tie going up. If that would take it from within the limits to outside them, it's the nearer converted limit. The tolerance is written with `±` if it's the same both ways, and otherwise as the upper and then the lower deviation.
+- A size that needs more than 12 places is refused at its line, since no drawing can have that many.
+
 ## What's proved
-The proofs begin with the sizes, fits and stock as they were read, and end with the cells of the report's tables. They measure by an inch of 25.4 mm, and not by the code's own constants.
+The proofs begin with the sizes, fits and stock as they were read, and end with the cells of the report's tables and the figures of the converted drawing. They measure by an inch of 25.4 mm, and not by the code's own constants.
 
 **Converting**
 - Every size is converted, under the allowance that applies to it. The one exception is a size in millimeters that may lose 0% and has no exact inches, for which the drawing is refused with that size's line. Converting never panics.
 - The converted limits lie inside the drawn ones. No more of a tolerance is lost than was allowed, and never all of it.
 - No figures with fewer decimal places would do, and none with as many are wider.
+- A converted MAX is above zero and no larger than the drawn one, and a MIN is no smaller. A reference is the nearest figure, with a tie going up. None of them moves further than was allowed, and no figure with fewer places would do.
 
 **Fits**
 - Every fit is worked out from the hole and the shaft that it names, and its clearance stays within its drawn range.
+- No fit has a size that was read as a radius, a MAX, a MIN or a reference.
 - A clearance fit stays a clearance fit, and an interference fit stays an interference fit.
 - A fit is called `clearance` if no shaft that's made to the converted limits is larger than such a hole. Otherwise it's `transition` if some are smaller, and `interference` if none is. If the drawn limits give another kind, it's marked `(drawn as transition)`.
 
 **The report**
-- It has a row for each size and each fit, in the drawing's order. The digits of each limit and clearance read back as exactly that length.
-- A size lists exactly the stock that's wholly within its drawn limits. An item is marked exactly when it's outside the converted limits, and when it has no tolerance.
+- It has a row for each size and each fit, in the drawing's order. The digits of each limit, reference and clearance read back as exactly that length, and a MAX, a MIN or a reference has its own word.
+- A radius, a MAX, a MIN or a reference has no row for stock. Any other size lists exactly the stock that's wholly within its drawn limits. An item is marked exactly when it's outside the converted limits, and when it has no tolerance.
 - The stock that's searched is all the items that were read from the lists, in the order given, and no list is skipped. Collecting the `--stock` options is only tested.
-- A run that succeeds prints the whole report. If a mistake is found in any file, there's no report.
+- A run that succeeds prints the whole report, or with `--redraw` the whole drawing. If a mistake is found in any file, it prints neither.
+
+**The converted drawing**
+- It has the other unit, a line for each size and then one for each fit, in the drawing's order. It's refused exactly when a size has more than 12 places, with such a size's line.
+- A size's line has its name, and figures that state exactly its converted limits, as two limits, as one figure and its word, or as a nominal with its tolerance. The nominal is the one that's described above.
+- That the program itself reads the drawing back, with those limits and the same fits, is only tested. So are the marks around a size's figures, and the wording of a fit's line.
 
 **Parts of reading**
 - Decoding refuses exactly the files that aren't UTF-8, and changes no byte of the others. Which line it names is only tested.
 - The arithmetic that turns a decimal of up to 38 digits, or a fraction, into a length never rounds. Picking out the digits, and passing the length on as the size's figure or limit, are only tested.
-- A figure with no tolerance beside it gets the title block's for its form, or half of its last place, or is refused, as "Implied tolerances" says above. Telling which form a figure has and whether a tolerance is beside it, and reading the title block's lines, are only tested.
+- A figure with no tolerance beside it, unless it's a MAX, a MIN or a reference, gets the title block's for its form, or half of its last place, or is refused, as "Implied tolerances" says above. Telling which form a figure has and whether a tolerance is beside it, and reading the title block's lines, are only tested.
 
 ## What's only tested
-- **Reading the notation:** lines, comments and doubled slashes, telling a size from a keyword's line, a stock line's colons, units, mixed numbers, shortened limits, deviations, percentages, and which of a fit's names is the shaft. So it's only tested that a well-written file is accepted, and that a mistake is found and named.
+- **Reading the notation:** lines, comments and doubled slashes, telling a size from a keyword's line, a stock line's colons, counts, symbols, closing words, MAX, MIN and references, which figure is the nominal, units, mixed numbers, shortened limits, deviations, percentages, and which of a fit's names is the shaft. So it's only tested that a well-written file is accepted, and that a mistake is found and named.
 - **The rest of the report:** its titles and headings, the As drawn, Lost and Allowed columns of the sizes, and laying the cells out as tables.
-- **The command:** reading the files that it names, its messages and its exit codes.
+- **The command:** its options, reading the files that it names, its messages and its exit codes.
 
-test/reference.py checks the reports of 42 random drawings of up to 5,000 sizes against Python's exact fractions, so the scripts need python3. The drawings have five kinds of title block, with and without `max-loss` and `--max-loss`, and up to four stock lists. test/run.sh converts one of 200,000 sizes.
+test/reference.py checks the reports of 42 random drawings of up to 5,000 sizes against Python's exact fractions, so the scripts need python3. The drawings have five kinds of title block, with and without `max-loss` and `--max-loss`, and up to four stock lists. It also checks two drawings of 5,000 callouts: their reports, their redrawings, and what's read back from those. test/run.sh converts one of 200,000 sizes, redraws it and reads that back.
 
 ## What's checked as it runs
 Each figure is checked as it's printed, so the command would panic sooner than round one. That reading and printing never panic is only tested.

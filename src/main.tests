@@ -192,6 +192,20 @@ test "the samples give the report that's in the README" with scenarios {
   })
 }
 
+test "the sample is redrawn as in the README" with scenarios {
+  with_tool(() => {
+    expect run_command("--redraw", input: sample_drawing) == printed("""
+      units mm
+      width: 63.50 ±0.25
+      thickness: 6.35 ±0.39
+      slot: 9.525 +0.101 0
+      bore: 12.700 to 12.725
+      pin: 12.662 to 12.687
+      fit pin in bore
+      """)
+  })
+}
+
 test "a drawing with any one byte changed is reported or refused, without a panic" {
   var damaged = copy sample_drawing
   damaged[each(0..sample_drawing.size)] = each('0', '9', '.', '/', '-', ':', ',', ' ', '\n')
