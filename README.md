@@ -63,6 +63,7 @@ fit pin in bore
 
 - **A callout** may begin with a count and a space, and then `Ø` or `R`, and may end with `THRU`, `TYP` or both, as in `4X Ø.250 THRU, max-loss 2%`. These change no limits. They're in capitals, and a stock list takes only the `Ø`.
 - **A MAX, a MIN or a reference** has one figure and no tolerance, and a MAX can't be zero. A MAX is rounded down, but never to zero, a MIN up, and a reference to the nearest, with a tie going up. Its allowance and Lost are shares of one unit in its last written place, or of 1/64 inch for a fraction or a mixed number. So at 10%, `.03 MAX` may move .001 inch, and becomes `0.76 MAX`.
+- **A reference may round to zero,** since no part is made to it. At 10%, `1/1024 REF` becomes `0 REF`. Only a fraction below 1/64 inch can, and a smaller `max-loss` keeps its figure.
 - **A limit after a slash** can't be a whole number, in a drawing or a stock list. `24.95/98` is refused, and so is `24.98/25`, which is written `24.98/25.00`, `25/24.98` or `24.98 to 25`. A deviation can, as in `20 +0.021/0`. A limit that begins with a point is read as it stands, so `24.95/.98` is 0.98 to 24.95, and isn't short for 24.98.
 - **Implied tolerances** come from the `tolerance` lines, for `X`, `.X`, `.XX` and so on, and for `fraction`. If the drawing has none for `X` or for decimals, a decimal may vary by half of its last place, so 2.50 is ±0.005. Any other size without a tolerance is refused.
 - **A general tolerance** needs those lines too. A size whose name ends with the word `tolerance` or `tolerances` is refused, as `General Tolerance: .001` is, while `tolerance ring` is a size. Other wordings aren't caught: `general tol: .001` is a size, with its own row in the report, and sets no tolerance.

@@ -57,6 +57,12 @@ test "a nominal that was outside the limits is only rounded" {
   expect metric(".01 +.0001 +.2, max-loss 50%") == "0 +5 +1"
 }
 
+test "a reference may round to zero" {
+  expect metric("1/1024 REF") == "0 REF"
+  expect metric("1/1024 REF, max-loss 5%") == "0.02 REF"
+  expect metric("1/64 REF, max-loss 99.99%") == "0.4 REF"
+}
+
 test "a size that needs more than 12 places is refused at its line" {
   expect metric(".00000000001 MAX, max-loss 0%") == "0.000000000254 MAX"
   expect metric("0 to .00000000001, max-loss 0%") == "0.000000000000 to 0.000000000254"
