@@ -14,14 +14,14 @@ spec fn is_too_fine(size: Converted) -> Bool {
   }
 }
 
-pub fn text(converted: Sheet) -> Text {
+pub fn text(converted: Sheet, is_centered: Bool = false) -> Text {
   // It refuses only a size with more places than a drawing may have, and gives its line.
   claim fails == any _, size in converted.sizes { is_too_fine(size) }
   claim if fails Mistake { line, .. } {
     any _, size in converted.sizes { size.drawn.line == line and is_too_fine(size) }
   }
 
-  claim if succeeds { result == drawing_lines(converted).join("") }
+  claim if succeeds { result == drawing_lines(converted, is_centered).join("") }
 
   unit = converted.drawn_in.other()
   for _, size in converted.sizes {
@@ -34,27 +34,30 @@ pub fn text(converted: Sheet) -> Text {
     }
   }
 
-  drawing_lines(converted).join("")
+  drawing_lines(converted, is_centered).join("")
 }
 
-fn drawing_lines(converted: Sheet) -> List<Text> {
+fn drawing_lines(converted: Sheet, is_centered: Bool) -> List<Text> {
   // It has the other unit, each size and then each fit, in the drawing's order, and nothing else.
   claim result.size == 1 + converted.sizes.size + converted.fits.size
   claim result[0] == if converted.drawn_in == :inch { "units mm\n" } else { "units in\n" }
-  claim every at, size in converted.sizes.values() { result[1 + at] == size_line(size) }
+  claim every at, size in converted.sizes.values() {
+    result[1 + at] == size_line(size, is_centered)
+  }
+
   claim every at, mating in converted.fits {
     result[1 + converted.sizes.size + at] == fit_line(mating.pair)
   }
 
   units: List<Text> = ["units {converted.drawn_in.other().symbol}\n"]
-  sizes = converted.sizes.map((_, size) => size_line(size))
+  sizes = converted.sizes.map((_, size) => size_line(size, is_centered))
   units + sizes + converted.fits.map(mating => fit_line(mating.pair))
 }
 
-fn size_line(size: Converted) -> Text {
-  claim result.starts_with(size.drawn.name + ": ") and result.contains(size_text(size))
+fn size_line(size: Converted, is_centered: Bool) -> Text {
+  claim result.starts_with(size.drawn.name + ": ") and result.contains(size_text(size, is_centered))
 
-  "{size.drawn.name}: {size.drawn.marks.around(size_text(size))}\n"
+  "{size.drawn.name}: {size.drawn.marks.around(size_text(size, is_centered))}\n"
 }
 
 fn fit_line(pair: Pair) -> Text {
@@ -63,14 +66,16 @@ fn fit_line(pair: Pair) -> Text {
   "fit {pair.shaft}{gap} in {pair.hole}\n"
 }
 
-fn size_text(size: Converted) -> Text {
+fn size_text(size: Converted, is_centered: Bool) -> Text {
   // Whoever reads it finds exactly the converted limits.
   claim match size.change {
     :rounded(drawn, rounded) => {
       single.reads_as_single(result, drawn.kind, rounded.length, rounded.unit, rounded.places)
     }
     :narrowed(drawn, figures) => {
-      if size.drawn.nominal is some(nominal) {
+      if is_centered {
+        reads_as_centered(result, figures)
+      } else if size.drawn.nominal is some(nominal) {
         reads_as_toleranced(result, convert_nominal(nominal, drawn, figures), figures)
       } else {
         reads_as_range(
@@ -83,6 +88,7 @@ fn size_text(size: Converted) -> Text {
   match size.change {
     :rounded(drawn, rounded) => rounded.text(drawn.kind)
     :narrowed(drawn, figures) => {
+      if is_centered { return centered(figures) }
       nominal = size.drawn.nominal else return figures.text()
       toleranced(convert_nominal(nominal, drawn, figures), figures)
     }
@@ -157,4 +163,39 @@ fn deviation_text(deviation: i128, unit: Unit, places: Places) -> Text {
   if deviation == 0 { return "0" }
   figure = unit.figure(deviation, places)
   if deviation > 0 { "+{figure}" } else { figure }
+}
+
+// The places that the middle of these limits has: theirs, or one more if it falls between two
+// steps.
+spec fn places_of_middle(figures: Figures) -> Int {
+  Figures { limits, unit, places } = figures
+  if is_exact((limits.low + limits.high) / 2, unit, places) { places } else { places + 1 }
+}
+
+// Whether `text` is a figure, ± and a deviation, which give exactly these limits.
+spec fn reads_as_centered(text: [u8], figures: Figures) -> Bool {
+  Figures { limits, unit, .. } = figures
+  places = Places.of(places_of_middle(figures)) else return false
+  middle = (limits.low + limits.high) / 2
+  deviation = limits.high - middle
+  middle - deviation == limits.low and any at in 0..text.size - 3 {
+    text[at..at + 3] == " ±"
+      and reads_as(text[..at], middle, unit, places)
+      and reads_as(text[at + 3..], deviation, unit, places)
+  }
+}
+
+fn centered_places(figures: Figures) -> Int {
+  claim result == places_of_middle(figures)
+
+  Figures { limits, unit, places } = figures
+  if unit.can_write(limits.tolerance() / 2, places) { places } else { places + 1 }
+}
+
+fn centered(figures: Figures) -> Text {
+  require figures.places <= max_written_places
+  claim reads_as_centered(result, figures)
+
+  middle = figures.limits.low + figures.limits.tolerance() / 2
+  toleranced(middle, Figures { ..figures, places: centered_places(figures) })
 }

@@ -1,16 +1,18 @@
 import sim
 import ./conversion { Loss }
 
-fn redrawn(file: Str) -> Text {
-  text(sheet.convert(drawing.parse(file), none)) catch mistake {
+fn redrawn(file: Str, is_centered: Bool = false) -> Text {
+  text(sheet.convert(drawing.parse(file), none), is_centered) catch mistake {
     return "{mistake.line}: {mistake.message}"
   }
 }
 
 // What one size of an inch drawing becomes.
-fn metric(size: Str) -> Text {
-  redrawn("units in\na: {size}").trim_prefix("units mm\na: ").trim_suffix("\n")
+fn metric(size: Str, is_centered: Bool = false) -> Text {
+  redrawn("units in\na: {size}", is_centered).trim_prefix("units mm\na: ").trim_suffix("\n")
 }
+
+fn centered_metric(size: Str) -> Text { metric(size, is_centered: true) }
 
 test "only the units, the sizes and then the fits are written" {
   file = """
@@ -69,6 +71,25 @@ test "a size that needs more than 12 places is refused at its line" {
   fine = each(".000000000001 {each("MAX", "MIN", "REF")}", "0 to .000000000001", "1 ±.000000000001")
   expect redrawn("units in\nmax-loss 0%\na: 1.0\nb: {fine}\nc: {fine}")
     == "4: `b` needs 13 decimal places in millimeters, and a drawing can have only 12"
+}
+
+test "a centered size is the same however its limits were drawn" {
+  size =
+    each("2.50", "2.5 ±.005", "2.495 +.01 -0", "3 -.495 -.505", "2.505/2.495", "2.495 to 2.505")
+  expect centered_metric(size) == "63.50 ±0.12"
+}
+
+test "a middle that falls between two steps has one more place, and so has its tolerance" {
+  expect centered_metric(".5000/.5010") == "12.7125 ±0.0125"  // 12.700 to 12.725
+  expect centered_metric("3/8 ±1/64") == "9.525 ±0.395"       // 9.13 to 9.92
+  expect centered_metric("0 to 1") == "12.5 ±12.5"            // 0 to 25
+  expect centered_metric("0 to .04") == "0.5 ±0.5"            // 0 to 1
+}
+
+test "centering keeps a callout's marks, and leaves a MAX, a MIN or a reference alone" {
+  expect centered_metric("4X ⌀.266 +.005 -.001 TYP THRU") == "4X ⌀6.81 ±0.07 TYP THRU"
+  size = each("R.03 MAX", ".255 MIN", "2X (Ø3.27) TYP", "1/1024 REF")
+  expect centered_metric(size) == metric(size)
 }
 
 test "a shaft whose name ends with `in` is still the shaft when it's read back" {
