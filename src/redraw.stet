@@ -14,27 +14,48 @@ spec fn is_too_fine(size: Converted) -> Bool {
   }
 }
 
+spec fn has_too_fine_middle(size: Converted) -> Bool {
+  size.change is :narrowed(_, figures) and places_of_middle(figures) > 12
+}
+
 pub fn text(converted: Sheet, is_centered: Bool = false) -> Text {
   // It refuses only a size with more places than a drawing may have, and gives its line.
-  claim fails == any _, size in converted.sizes { is_too_fine(size) }
+  spec has_too_fine = any _, size in converted.sizes { is_too_fine(size) }
+  claim fails
+    == (has_too_fine
+      or is_centered and any _, size in converted.sizes { has_too_fine_middle(size) })
   claim if fails Mistake { line, .. } {
-    any _, size in converted.sizes { size.drawn.line == line and is_too_fine(size) }
+    any _, size in converted.sizes {
+      size.drawn.line == line
+        and if has_too_fine { is_too_fine(size) } else { has_too_fine_middle(size) }
+    }
   }
 
   claim if succeeds { result == drawing_lines(converted, is_centered).join("") }
 
   unit = converted.drawn_in.other()
   for _, size in converted.sizes {
-    if size.places() > max_written_places {
-      fail Mistake {
-        line: size.drawn.line,
-        message: "`{size.drawn.name}` needs {size.places()} decimal places in {unit.plural}, "
-          + "and a drawing can have only {max_written_places}",
-      }
+    if size.places() > max_written_places { fail too_fine(size, size.places(), unit.plural) }
+  }
+
+  // The middles come second, so that centering never changes which mistake is reported.
+  if is_centered {
+    for _, size in converted.sizes {
+      :narrowed(_, figures) = size.change else continue
+      places = centered_places(figures)
+      if places > max_written_places { fail too_fine(size, places, "{unit.plural} to be centered") }
     }
   }
 
   drawing_lines(converted, is_centered).join("")
+}
+
+fn too_fine(size: Converted, places: Int, written_in: Str) -> Mistake {
+  Mistake {
+    line: size.drawn.line,
+    message: "`{size.drawn.name}` needs {places} decimal places in {written_in}, "
+      + "and a drawing can have only {max_written_places}",
+  }
 }
 
 fn drawing_lines(converted: Sheet, is_centered: Bool) -> List<Text> {

@@ -92,6 +92,18 @@ test "centering keeps a callout's marks, and leaves a MAX, a MIN or a reference 
   expect centered_metric(size) == metric(size)
 }
 
+test "a middle that needs a 13th place is refused at its line, after any other size that's too fine" {
+  expect centered_metric("0 to .00000000001, max-loss 0%") == "0.000000000127 ±0.000000000127"
+  file = "units in\na: 1.0\nb: 0 to .000000000001\nc: 0 to .000000000001"
+  expect redrawn(file).contains("b: 0.000000000000 to 0.000000000025")
+  expect redrawn(file, is_centered: true)
+    == "3: `b` needs 13 decimal places in millimeters to be centered, and a drawing can have only 12"
+
+  finer = "{file}\nd: {each(".000000000001 MAX", "0 to .000000000001")}, max-loss 0%"
+  expect redrawn(finer).starts_with("5: `d` needs 13")
+  expect redrawn(finer, is_centered: true) == redrawn(finer)
+}
+
 test "a shaft whose name ends with `in` is still the shaft when it's read back" {
   sizes = "dowel: 1.0\ndowel in: 2.0\nbore: 3.0\nin bore: 4.0"
   expect drawing.parse(redrawn("units in\n{sizes}\nfit dowel in\t in bore")).pairs
@@ -99,8 +111,8 @@ test "a shaft whose name ends with `in` is still the shaft when it's read back" 
 }
 
 // Redraws a drawing, and expects to find its converted limits, marks and fits when it's read back.
-fn expect_reads_back(converted: Sheet) {
-  again = drawing.parse(text(converted))
+fn expect_reads_back(converted: Sheet, is_centered: Bool = false) {
+  again = drawing.parse(text(converted, is_centered))
   expect again.unit == converted.drawn_in.other()
   expect again.pairs == converted.fits.map(mating => mating.pair)
   expect again.dimensions.keys() == converted.sizes.keys()
@@ -108,7 +120,10 @@ fn expect_reads_back(converted: Sheet) {
     found = again.dimensions.get(name) else panic("they have the same names")
     expect found.marks == size.drawn.marks and found.implied_deviation is none
     match size.change {
-      :narrowed(_, figures) => expect found.extent == :limits(figures.limits)
+      :narrowed(_, figures) => {
+        expect found.extent == :limits(figures.limits)
+        if is_centered { expect found.written.contains(" ±") }
+      }
       :rounded(drawn, rounded) => {
         expect found.extent is :single(one)
           and one.kind == drawn.kind
@@ -116,6 +131,11 @@ fn expect_reads_back(converted: Sheet) {
       }
     }
   }
+}
+
+fn is_odd_in_twelfth_place(size: Converted) -> Bool {
+  size.change is :narrowed(_, figures)
+    and figures.limits.tolerance() / figures.unit.step(12) % 2 == 1
 }
 
 type WrittenPlaces = Int where 0 <= it <= max_written_places
@@ -149,8 +169,15 @@ test "any size that's redrawn reads back as its converted limits" (
     converted = sheet.convert(drawing.parse("units {unit.symbol}\na: {marked}"), max(allowed, 1))
     if converted.sizes.any((_, one) => one.places() > 12) {
       expect text(converted) fails Mistake { line: 2, .. }
+      expect text(converted, is_centered: true) fails Mistake { line: 2, .. }
+      continue
+    }
+
+    expect_reads_back(converted)
+    if converted.sizes.any((_, one) => is_odd_in_twelfth_place(one)) {
+      expect text(converted, is_centered: true) fails Mistake { line: 2, .. }
     } else {
-      expect_reads_back(converted)
+      expect_reads_back(converted, is_centered: true)
     }
   }
 }
@@ -158,7 +185,8 @@ test "any size that's redrawn reads back as its converted limits" (
 test "the largest sizes read back" {
   (unit, most) = each(("in", 1_000_000_000), ("mm", 25_400_000_000))
   size = each("{most} +0 -1", "{most} -1 -2", "0 +{most} 0", "{most - 1} MIN", "({most})")
-  expect_reads_back(sheet.convert(drawing.parse("units {unit}\na: {size}"), each(1, 9999)))
+  converted = sheet.convert(drawing.parse("units {unit}\na: {size}"), each(1, 9999))
+  expect_reads_back(converted, is_centered: each(false, true))
 }
 
 const odd_names: List<Text> = [
