@@ -1,4 +1,4 @@
-// drawing-limits [DRAWING] [--stock FILE]... [--max-loss PERCENT] [--redraw]
+// drawing-limits [DRAWING] [--stock FILE]... [--max-loss PERCENT] [--redraw [--centered]]
 //
 // Converts a drawing's toleranced sizes between inches and millimeters.
 import cli
@@ -19,13 +19,17 @@ data Options {
   stock: List<cli.File>,  // a list of stock to match against each size
   max_loss: Percent?,     // how much of a tolerance may be given up (the drawing's figure, or 10%)
   is_redraw: Bool,        // print the converted drawing in place of the report
-} where not is_redraw or stock.is_empty(), "--redraw prints no stock, so it can't go with --stock"
+  is_centered: Bool,      // with --redraw, write each size as the middle of its limits, with ±
+}
+  where not is_redraw or stock.is_empty(), "--redraw prints no stock, so it can't go with --stock",
+    is_redraw or not is_centered, "--centered changes the converted drawing, so it needs --redraw"
 
 Options is cli.Cli {
   drawing as "DRAWING",
   stock as "--stock FILE",
   max_loss as "--max-loss PERCENT",
-  is_redraw as "--redraw"
+  is_redraw as "--redraw",
+  is_centered as "--centered"
 }
 
 type Percent { loss: Loss }
@@ -81,7 +85,11 @@ fn run(options: Options) {
   }
 
   claim before report.text(shown, _) { last sheet.convert returned made and identical(made, shown) }
-  claim before redraw.text(shown) { last sheet.convert returned made and identical(made, shown) }
+  claim before redraw.text(shown, is_centered) {
+    last sheet.convert returned made
+      and identical(made, shown)
+      and is_centered == options.is_centered
+  }
 
   claim before report.text(_, items) {
     if options.stock.is_empty() {
@@ -108,7 +116,9 @@ fn run(options: Options) {
   }
 
   output = if options.is_redraw {
-    redraw.text(converted) catch mistake { fail located(mistake, options.drawing) }
+    redraw.text(converted, options.is_centered) catch mistake {
+      fail located(mistake, options.drawing)
+    }
   } else {
     stock_list = if options.stock.is_empty() { none } else { some(read_all_stock(options.stock)) }
     report.text(converted, stock_list)
