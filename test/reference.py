@@ -238,11 +238,20 @@ def callout(nominal, low, high, first, last, places):
     return " ".join([decimal(middle, places), *deviations])
 
 
+def centered_callout(first, last, places):
+    """Returns how a size with two limits is written with --centered, and in how many places."""
+    middle, half = (first + last) / 2, (last - first) / 2
+    while (middle * 10**places).denominator != 1:
+        places += 1
+    return f"{decimal(middle, places)} ±{decimal(half, places)}", places
+
+
 def check_callouts(unit, other, count):
-    """Checks the report of a drawing with callouts, its redrawing, and the report of that."""
+    """Checks the report of a drawing with callouts, its two redrawings, and the reports of those."""
     scale = MILLIMETERS[unit] / MILLIMETERS[other]
     percents = ["0.01", "1", "10", "10", "50", "99.99"] + (["0"] if unit == "in" else [])
     lines, rows, redrawn, too_fine, mating = {}, {}, {}, [], []
+    centered, too_fine_centered = {}, []
     for name in (f"s{n}" for n in range(count)):
         percent = rng.choice(percents)
         start, symbol = rng.choice(["", "", "2X ", "144X "]), rng.choice(["", "Ø", "⌀", "R"])
@@ -251,12 +260,14 @@ def check_callouts(unit, other, count):
         if rng.random() < 0.4:
             written, before, after, share, places = random_single(unit, scale, Fraction(percent))
             size, body = after, symbol + written
+            centered_size, centered_places = size, places
             if written.endswith("REF") and rng.random() < 0.5:
                 body = f"({body[:-4]})"
         else:
             written, low, high, deviation, nominal = random_size(unit, {})
             first, last, places = shortest(low * scale, high * scale, Fraction(percent))
             size = callout(nominal and nominal * scale, low * scale, high * scale, first, last, places)
+            centered_size, centered_places = centered_callout(first, last, places)
             before, after = (low, high), f"{decimal(first, places)} to {decimal(last, places)}"
             share, body = 1 - (last - first) / ((high - low) * scale), symbol + written
             note = f" (implied ±{trimmed(deviation)})" if deviation else ""
@@ -265,31 +276,43 @@ def check_callouts(unit, other, count):
         rows[name] = [name, start + body + end + note, before, after, Fraction(math.ceil(share * 10000), 100)]
         redrawn[name] = f"{name}: {start}{symbol}{size}{end}"
         too_fine += [name] * (places > 12)
+        centered[name] = f"{name}: {start}{symbol}{centered_size}{end}"
+        too_fine_centered += [name] * (centered_places > 12)
 
     def limits(cell):
         return span(cell) if " to " in cell else cell
 
     kept = [name for name in lines if name not in too_fine]
-    pairs = [rng.sample([name for name in mating[:200] if name not in too_fine], 2) for _ in range(50)]
+    pairs = [rng.sample([name for name in mating[:200] if name not in too_fine_centered], 2) for _ in range(50)]
     fits = [f"fit {shaft} in {hole}" for shaft, hole in pairs]
     whole = [f"units {unit}", *lines.values(), *fits]
     size_rows, fit_rows, stock_rows = report(whole, [], {})
     assert [[*row[:2], limits(row[2]), row[3], Fraction(row[4][:-1])] for row in size_rows] == list(rows.values())
     assert stock_rows == [[name, "(none)"] for name in mating]
 
-    result = run(whole, ["--redraw"])
-    assert (result.returncode, result.stdout) == (1, "")
-    assert result.stderr.startswith(f"drawing-limits: drawing:{list(lines).index(too_fine[0]) + 2}: "), result.stderr
+    def check_refused(names, options, refused):
+        result = run([f"units {unit}", *(lines[name] for name in names), *fits], options)
+        assert (result.returncode, result.stdout) == (1, "")
+        assert result.stderr.startswith(f"drawing-limits: drawing:{names.index(refused) + 2}: "), result.stderr
 
-    result = run([f"units {unit}", *(lines[name] for name in kept), *fits], ["--redraw"])
-    assert (result.returncode, result.stderr) == (0, ""), result.stderr
-    expected = [f"units {other}", *(redrawn[name] for name in kept), *fits]
-    for line, wanted in itertools.zip_longest(result.stdout.splitlines(), expected):
-        assert line == wanted, (line, wanted)
+    def check_redrawn(names, options, callouts):
+        result = run([f"units {unit}", *(lines[name] for name in names), *fits], options)
+        assert (result.returncode, result.stderr) == (0, ""), result.stderr
+        expected = [f"units {other}", *(callouts[name] for name in names), *fits]
+        for line, wanted in itertools.zip_longest(result.stdout.splitlines(), expected):
+            assert line == wanted, (line, wanted)
 
-    sizes_again, fits_again, _ = report(expected, [], {})
-    assert [(row[0], limits(row[2])) for row in sizes_again] == [(name, limits(rows[name][3])) for name in kept]
-    assert [row[:3] for row in fits_again] == [[*row[:2], row[3]] for row in fit_rows]
+        sizes_again, fits_again, _ = report(expected, [], {})
+        assert [(row[0], limits(row[2])) for row in sizes_again] == [(name, limits(rows[name][3])) for name in names]
+        assert [row[:3] for row in fits_again] == [[*row[:2], row[3]] for row in fit_rows]
+
+    check_refused(list(lines), ["--redraw"], too_fine[0])
+    check_redrawn(kept, ["--redraw"], redrawn)
+
+    centering = ["--redraw", "--centered"]
+    check_refused(list(lines), centering, too_fine[0])
+    check_refused(kept, centering, next(name for name in kept if name in too_fine_centered))
+    check_redrawn([name for name in kept if name not in too_fine_centered], centering, centered)
 
 
 every_form = [*map(form_name, PLACES), "fraction"]

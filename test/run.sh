@@ -38,6 +38,12 @@ mv out redrawn
 expect_exit 0 "$PROGRAM" redrawn
 [ "$(grep -c ' clearance$' out)" = 199999 ] || { echo "redrawn fits are missing"; exit 1; }
 
+expect_exit 0 "$PROGRAM" large --redraw --centered
+mv out centered
+[ "$(grep -c '±' centered)" = 200000 ] || { echo "centered sizes are missing"; exit 1; }
+expect_exit 0 "$PROGRAM" centered
+[ "$(grep -c ' clearance$' out)" = 199999 ] || { echo "centered fits are missing"; exit 1; }
+
 printf 'units in\nwidth: wide\n' > mistaken
 expect_exit 1 "$PROGRAM" mistaken
 expect_text err 'mistaken:2: expected a size'
