@@ -1,6 +1,6 @@
 # drawing-limits
 
-Converts a drawing's toleranced sizes from inches to millimeters, or back. It rounds each pair of limits inward, to the fewest decimal places that keep enough of the tolerance. It prints both systems, the clearances of paired holes and shafts, and the stock that falls within the limits. Or it writes the converted drawing for the shop.
+Converts a drawing's toleranced sizes from inches to millimeters, or back. It rounds each pair of limits inward, to the fewest decimal places that keep enough of the tolerance. It prints both systems, the clearances of paired holes and shafts, and the stock that falls within the limits. Or it writes the converted drawing for the shop, with each tolerance centered if you like.
 
     stet build    # writes the program to tmp/main
     tmp/main samples/bracket.txt --stock samples/stock.txt
@@ -63,7 +63,7 @@ fit pin in bore
 
 - **A callout** may begin with a count and a space, and then `Ø` or `R`, and may end with `THRU`, `TYP` or both, as in `4X Ø.250 THRU, max-loss 2%`. These change no limits. They're in capitals, and a stock list takes only the `Ø`.
 - **A MAX, a MIN or a reference** has one figure and no tolerance, and a MAX can't be zero. A MAX is rounded down, but never to zero, a MIN up, and a reference to the nearest, with a tie going up. Its allowance and Lost are shares of one unit in its last written place, or of 1/64 inch for a fraction or a mixed number. So at 10%, `.03 MAX` may move .001 inch, and becomes `0.76 MAX`.
-- **A reference may round to zero,** since no part is made to it. At 10%, `1/1024 REF` becomes `0 REF`. Only a fraction below 1/64 inch can, and a smaller `max-loss` keeps its figure.
+- **A reference may round to zero,** since no part is made to it. At 10%, `1/1024 REF` becomes `0 REF`. Only a fraction below 1/64 inch can, and a small enough `max-loss` prevents it: at 5%, that one is `0.02 REF`.
 - **A limit after a slash** can't be a whole number, in a drawing or a stock list. `24.95/98` is refused, and so is `24.98/25`, which is written `24.98/25.00`, `25/24.98` or `24.98 to 25`. A deviation can, as in `20 +0.021/0`. A limit that begins with a point is read as it stands, so `24.95/.98` is 0.98 to 24.95, and isn't short for 24.98.
 - **Implied tolerances** come from the `tolerance` lines, for `X`, `.X`, `.XX` and so on, and for `fraction`. If the drawing has none for `X` or for decimals, a decimal may vary by half of its last place, so 2.50 is ±0.005. Any other size without a tolerance is refused.
 - **A general tolerance** needs those lines too. A size whose name ends with the word `tolerance` or `tolerances` is refused, as `General Tolerance: .001` is, while `tolerance ring` is a size. Other wordings aren't caught: `general tol: .001` is a size, with its own row in the report, and sets no tolerance.
@@ -93,6 +93,25 @@ fit pin in bore
 - Any other size has its drawn nominal, rounded to the converted limits' places, with a tie going up. If that would take it from within the limits to outside them, it's the nearer converted limit. The tolerance is written with `±` if it's the same both ways, and otherwise as the upper and then the lower deviation.
 - A size that needs more than 12 places is refused at its line, since no drawing can have that many.
 
+### Centered tolerances
+`--centered` is for a shop that programs its machines to each nominal. It's a wrong option without `--redraw`.
+
+    tmp/main samples/bracket.txt --redraw --centered
+
+```
+units mm
+width: 63.50 ±0.25
+thickness: 6.35 ±0.39
+slot: 9.5755 ±0.0505
+bore: 12.7125 ±0.0125
+pin: 12.6745 ±0.0125
+fit pin in bore
+```
+
+- Every size that has two limits is written as the middle of its converted limits, and `±` with half of their difference. The drawn nominal plays no part, and the limits are the same as without `--centered`. All else is written as above.
+- Both figures have the converted limits' places, or one more if the middle needs it, as that of `12.700 to 12.725` does. Neither is rounded.
+- If that would be a 13th place, the size is refused at its line, although `--redraw` alone writes it. Any mistake that `--redraw` alone refuses is reported first, in the same words.
+
 ## What's proved
 The proofs begin with the sizes, fits and stock as they were read, and end with the cells of the report's tables and the figures of the converted drawing. They measure by an inch of 25.4 mm, and not by the code's own constants.
 
@@ -115,8 +134,9 @@ The proofs begin with the sizes, fits and stock as they were read, and end with 
 - A run that succeeds prints the whole report, or with `--redraw` the whole drawing. If a mistake is found in any file, it prints neither.
 
 **The converted drawing**
-- It has the other unit, a line for each size and then one for each fit, in the drawing's order. It's refused exactly when a size has more than 12 places, with such a size's line.
+- It has the other unit, a line for each size and then one for each fit, in the drawing's order. It's refused exactly when a size has more than 12 places, or with `--centered` a size's middle has, with such a size's line. A middle is only named if no size has too many.
 - A size's line has its name, and figures that state exactly its converted limits, as two limits, as one figure and its word, or as a nominal with its tolerance. The nominal is the one that's described above.
+- With `--centered`, the figures of every size that has two limits are their exact middle, `±` and half of their difference. Both have the limits' places, or one more if the middle needs it.
 - That the program itself reads the drawing back, with those limits and the same fits, is only tested. So are the marks around a size's figures, and the wording of a fit's line.
 
 **Parts of reading**
@@ -129,7 +149,7 @@ The proofs begin with the sizes, fits and stock as they were read, and end with 
 - **The rest of the report:** its titles and headings, the As drawn, Lost and Allowed columns of the sizes, and laying the cells out as tables.
 - **The command:** its options, reading the files that it names, its messages and its exit codes.
 
-test/reference.py checks the reports of 42 random drawings of up to 5,000 sizes against Python's exact fractions, so the scripts need python3. The drawings have five kinds of title block, with and without `max-loss` and `--max-loss`, and up to four stock lists. It also checks two drawings of 5,000 callouts: their reports, their redrawings, and what's read back from those. test/run.sh converts one of 200,000 sizes, redraws it and reads that back.
+test/reference.py checks the reports of 42 random drawings of up to 5,000 sizes against Python's exact fractions, so the scripts need python3. The drawings have five kinds of title block, with and without `max-loss` and `--max-loss`, and up to four stock lists. It also checks two drawings of 5,000 callouts: their reports, their redrawings with and without `--centered`, and what's read back from those. test/run.sh converts one of 200,000 sizes, redraws it both ways and reads those back.
 
 ## What's checked as it runs
 Each figure is checked as it's printed, so the command would panic sooner than round one. That reading and printing never panic is only tested.

@@ -206,6 +206,20 @@ test "the sample is redrawn as in the README" with scenarios {
   })
 }
 
+test "the sample is centered as in the README" with scenarios {
+  with_tool(() => {
+    expect run_command("--redraw --centered", input: sample_drawing) == printed("""
+      units mm
+      width: 63.50 ±0.25
+      thickness: 6.35 ±0.39
+      slot: 9.5755 ±0.0505
+      bore: 12.7125 ±0.0125
+      pin: 12.6745 ±0.0125
+      fit pin in bore
+      """)
+  })
+}
+
 test "a drawing with any one byte changed is reported or refused, without a panic" {
   var damaged = copy sample_drawing
   damaged[each(0..sample_drawing.size)] = each('0', '9', '.', '/', '-', ':', ',', ' ', '\n')
