@@ -113,10 +113,10 @@ fit pin in bore
 - If that would be a 13th place, the size is refused at its line, although `--redraw` alone writes it. Any mistake that `--redraw` alone refuses is reported first, in the same words.
 
 ## What's proved
-The proofs begin with the sizes, fits and stock as they were read, and end with the cells of the report's tables and the figures of the converted drawing. They measure by an inch of 25.4 mm, and not by the code's own constants.
+The proofs begin with the sizes, fits and stock as they were read, and end with the cells of the report's tables and the figures of the converted drawing. Most of reading, and the layout of what's printed, are only tested, as the next section says. The proofs take an inch to be 25.4 mm, and don't rely on the code's own constants.
 
 **Converting**
-- Every size is converted, under the allowance that applies to it. The one exception is a size in millimeters that may lose 0% and has no exact inches, for which the drawing is refused with that size's line. Converting never panics.
+- Every size is converted, under the allowance that applies to it. The one exception is a size in millimeters that has no exact inches, when its allowance is 0%. The drawing is then refused at that size's line. Converting never panics.
 - The converted limits lie inside the drawn ones. No more of a tolerance is lost than was allowed, and never all of it.
 - No figures with fewer decimal places would do, and none with as many are wider.
 - A converted MAX is above zero and no larger than the drawn one, and a MIN is no smaller. A reference is the nearest figure, with a tie going up. None of them moves further than was allowed, and no figure with fewer places would do.
@@ -125,29 +125,30 @@ The proofs begin with the sizes, fits and stock as they were read, and end with 
 - Every fit is worked out from the hole and the shaft that it names, and its clearance stays within its drawn range.
 - No fit has a size that was read as a radius, a MAX, a MIN or a reference.
 - A clearance fit stays a clearance fit, and an interference fit stays an interference fit.
-- A fit is called `clearance` if no shaft that's made to the converted limits is larger than such a hole. Otherwise it's `transition` if some are smaller, and `interference` if none is. If the drawn limits give another kind, it's marked `(drawn as transition)`.
+- A fit is named by the parts that its converted limits allow. It's `clearance` if the shaft can never be larger than the hole, `interference` if it can be larger but never smaller, and `transition` if it can be either. A transition fit that became one of the others is marked `(drawn as transition)`.
 
 **The report**
 - It has a row for each size and each fit, in the drawing's order. The digits of each limit, reference and clearance read back as exactly that length, and a MAX, a MIN or a reference has its own word.
-- A radius, a MAX, a MIN or a reference has no row for stock. Any other size lists exactly the stock that's wholly within its drawn limits. An item is marked exactly when it's outside the converted limits, and when it has no tolerance.
-- The stock that's searched is all the items that were read from the lists, in the order given, and no list is skipped. Collecting the `--stock` options is only tested.
-- A run that succeeds prints the whole report, or with `--redraw` the whole drawing. If a mistake is found in any file, it prints neither.
+- A radius, a MAX, a MIN or a reference has no row for stock. Any other size lists exactly the stock that's wholly within its drawn limits. An item has one note exactly when it's outside the converted limits, and another exactly when it lists no tolerance.
+- The stock that's searched is all the items of every list that was read without a mistake, in the order given.
+- A run that succeeds prints the whole report, or with `--redraw` the whole drawing. A run that stops for a mistake or an unreadable file prints neither. That every such file stops the run, and isn't passed over, is only tested.
 
 **The converted drawing**
-- It has the other unit, a line for each size and then one for each fit, in the drawing's order. It's refused exactly when a size has more than 12 places, or with `--centered` a size's middle has, with such a size's line. A middle is only named if no size has too many.
-- A size's line has its name, and figures that state exactly its converted limits, as two limits, as one figure and its word, or as a nominal with its tolerance. The nominal is the one that's described above.
+- It has the other unit, a line for each size and then one for each fit, in the drawing's order. That a fit's line names the right shaft and hole is only tested.
+- It's refused exactly when a converted size needs more than 12 places, or, with `--centered`, when a middle does. The refusal gives the line of such a size, and blames a middle only if no size itself needs too many.
+- A size's line has its name, and figures that state exactly its converted limits, as two limits, as one figure and its word, or as a nominal with its tolerance. The nominal is rounded as "The converted drawing" says above.
 - With `--centered`, the figures of every size that has two limits are their exact middle, `±` and half of their difference. Both have the limits' places, or one more if the middle needs it.
-- That the program itself reads the drawing back, with those limits and the same fits, is only tested. So are the marks around a size's figures, and the wording of a fit's line.
+- That the program itself reads the drawing back, with those limits and the same fits, is only tested. So is writing a callout's count, symbol and closing words.
 
 **Parts of reading**
 - Decoding refuses exactly the files that aren't UTF-8, and changes no byte of the others. Which line it names is only tested.
 - The arithmetic that turns a decimal of up to 38 digits, or a fraction, into a length never rounds. Picking out the digits, and passing the length on as the size's figure or limit, are only tested.
-- A figure with no tolerance beside it, unless it's a MAX, a MIN or a reference, gets the title block's for its form, or half of its last place, or is refused, as "Implied tolerances" says above. Telling which form a figure has and whether a tolerance is beside it, and reading the title block's lines, are only tested.
+- An implied tolerance is the title block's, or half of the figure's last place, as "Implied tolerances" says above. If neither applies, the size is refused. Telling whether a figure needs one and which `tolerance` line fits it, and reading those lines, are only tested.
 
 ## What's only tested
 - **Reading the notation:** lines, comments and doubled slashes, telling a size from a keyword's line, a stock line's colons, counts, symbols, closing words, MAX, MIN and references, which figure is the nominal, units, mixed numbers, shortened limits, deviations, percentages, and which of a fit's names is the shaft. So it's only tested that a well-written file is accepted, and that a mistake is found and named.
 - **The rest of the report:** its titles and headings, the As drawn, Lost and Allowed columns of the sizes, and laying the cells out as tables.
-- **The command:** its options, reading the files that it names, its messages and its exit codes.
+- **The command:** its options, including collecting every `--stock`, reading the files that it names, its messages and its exit codes.
 
 test/reference.py checks the reports of 42 random drawings of up to 5,000 sizes against Python's exact fractions, so the scripts need python3. The drawings have five kinds of title block, with and without `max-loss` and `--max-loss`, and up to four stock lists. It also checks two drawings of 5,000 callouts: their reports, their redrawings with and without `--centered`, and what's read back from those. test/run.sh converts one of 200,000 sizes, redraws it both ways and reads those back.
 
