@@ -18,3 +18,27 @@ Each of these exits with 0 and gives no warning. README.md names the first four 
 5. **A date or a part number with two hyphens is read as a size with two deviations.** `date: 2027-01-07` goes to the shop as `date: 51486 -26 -178`. No other size is affected.
 
 One harmless difference from NOTES.md, which says that only the first mistake is reported: a size that can't be converted at 0% is named only once the rest of the drawing reads. With `units mm`, `a: 10 ±0.1, max-loss 0%` and `b: oops`, line 3 is named, and not line 2.
+
+## 2027-01-07, at b022efe
+**No bug was found.** This review looked where the one above didn't.
+
+### What was tried
+- Whole reports, where the last review modeled redrawings. 2,000 random drawings had five fits each, and stock in both units on a limit or one 12th place either side of it. Every cell of 1,981 agreed with a separate model in exact fractions. The other 19 were refused for a stock line with `0/0`, which is read as a fraction.
+- 26,978 inch sizes, made by joining two or three figures with signs, slashes, spaces, points and `to`. Each was read or refused with no panic. I looked through about 1,000 of the 2,479 readings.
+- Slow input and output: a drawing or a stock list that stalls for 130 s, a reader that stalls as long, a FIFO that's opened late, and non-blocking pipes. Nothing was lost.
+- Files cut short, a redrawing appended to itself, form feeds, a NUL, a byte order mark in mid-file, and names that only look alike.
+- Odd options: `-`, empty and non-UTF-8 paths, values given to flags, and percentages that could overflow.
+- A drawing of 2,000,000 sizes and 240 MB, which is redrawn in 5 s.
+
+### For the owner to decide
+Each of these exits with 0 and gives no warning. In each, the program reads what it was given as README.md and NOTES.md say, so none is counted as a bug. The drawings are in inches.
+1. **A redrawing drops comments that change what a size means.** `bore: .500 ±.001 // after plating` goes to the shop as `bore: 12.700 ±0.025`. A comment is the only place on the line, apart from the name, for such a note.
+2. **A unit in a name is ignored.** `bore (mm): 12.70` is taken as inches, and redrawn as `bore (mm): 322.58 ±0.12`. With `12.70 mm`, it would be refused.
+3. **A form feed doesn't end a comment,** although a vertical tab does. If a page break directly follows `// sheet 1`, with no newline, the next line is lost. When that's `tolerance .XX ±.001`, `bore: 2.50` gets ±0.005. When it's a size, the size is left out.
+4. **Whole limits with a slash can be read as a fraction.** Under `tolerance fraction ±1/64`, `length: 99/100` is 0.99 inch, and not 99 to 100.
+5. **Shortened limits aren't caught after `to`.** `1 1/4 to 1/2`, meant as 1 1/4 to 1 1/2, is redrawn as `13 to 31`. This is like item 3 of the last review.
+6. **A size that's commented out with `#` or `--` is still a size.** `# pin: .490` is converted and sent to the shop under that name.
+7. **A drawing that's cut off in its last line may still read.** `bore: .500 +.002 -0`, cut to `bore: .500`, gets ±0.0005. Only the missing newline shows it.
+8. **`--stock /dev/stdin` finds nothing when the drawing is piped in too.** Every size shows `(none)`. `--stock -` is refused.
+
+Two harmless things: `.5000000000000 ±.001` is refused as not "exact in 12 decimal places", although only zeros run past them. And a tab inside a name is shown as U+FFFD in the report.
