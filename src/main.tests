@@ -728,3 +728,20 @@ test "--centered without --redraw is a wrong option, whatever the files hold" wi
     }
   })
 }
+
+test "a unit in a size's name isn't ignored" with scenarios {
+  with_tool(() => {
+    write_file("part.txt", "units in\nwidth: 2.50\nbore (mm): 12.70\n")
+    expect run_command("part.txt") == refused(
+      1,
+      "part.txt:3: `bore (mm)` can't name a size, "
+        + "so leave the unit out of the name, and write the figures in inches",
+    )
+    write_file("part.txt", "units mm\nLength [MM] overall: 40 ±0.2\n")
+    expect run_command("part.txt --redraw") == refused(
+      1,
+      "part.txt:2: `Length [MM] overall` can't name a size, "
+        + "so leave the unit out of the name, and write the figures in millimeters",
+    )
+  })
+}
