@@ -182,6 +182,41 @@ test "a name that ends with another word is a size" (last: Word) {
   expect limits_of(parse("units in\n{name}: 1.0"), name) == "0.95 to 1.05"
 }
 
+// A label in either unit would be wrong in the drawing or in its redrawing.
+test "a name that's labeled with a unit is refused, wherever the label is" (
+  unit: Unit,
+  before: List<Word>,
+  after: List<Word>,
+) {
+  start = before.map(word => word.name + sim.one_of(["", " ", " (", " (A) ", "[2]"])).join("")
+  end = after.map(word => sim.one_of(["", " ", ") ", " (A) ", "[2]"]) + word.name).join("")
+  size = sim.one_of(["12.70", "1 ±.1 {unit.symbol}", "R.5 MAX", "(1.5)", "1.0, max-loss 2%"])
+  for spelling in ["in", "in.", "inch", "inches", "mm", "millimeters", "millimetres"] {
+    typed = sim.one_of([spelling, spelling.upper_ascii(), spelling.replace("i", "I")])
+    for label in ["({typed})", "[{typed}]"] {
+      name = "{start}{label}{end}"
+      expect refusal("units {unit.symbol}\na: 1.0\n{name}: {size}")
+        == "3: `{name}` can't name a size, "
+          + "so leave the unit out of the name, and write the figures in {unit.plural}"
+    }
+  }
+}
+
+test "a name that has a unit in any other way is a size" {
+  name = each(
+    "10 mm socket",
+    "bore in inches",
+    "bore (10 mm)",
+    "bore (inner)",
+    "pin [min]",
+    "bore (in lid)",
+    "bore ( mm )",
+    "bore (mm]",
+    "(a) mm (b)",
+  )
+  expect limits_of(parse("units {each("in", "mm")}\n{name}: 1.0"), name) == "0.95 to 1.05"
+}
+
 test "no line is cut short by doubling a slash between two figures" {
   line = each(
     "a: .5010/.5000",

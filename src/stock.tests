@@ -33,6 +33,11 @@ test "an item's name can have a figure or another unit in it, but no colon" {
   expect refusal("bin 4: 13 mm bar, turned: .501 in").starts_with("1: an item has just one colon")
 }
 
+test "an item's name can be labeled with a unit, and its figures have their own" {
+  name = "drill {each("(in)", "(mm)", "[INCHES]")}"
+  expect names_within(".500 to .502", "{name}: {each(".5 in", "12.7 mm")}") == [name]
+}
+
 test "an item's size is what follows its only colon" {
   list = "rod .5 in, length: 36 in"
   expect names_within("35 to 37", list) == ["rod .5 in, length"]
