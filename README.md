@@ -67,6 +67,7 @@ fit pin in bore
 - **A limit after a slash** can't be a whole number, in a drawing or a stock list. `24.95/98` is refused, and so is `24.98/25`, which is written `24.98/25.00`, `25/24.98` or `24.98 to 25`. A deviation can, as in `20 +0.021/0`. A limit that begins with a point is read as it stands, so `24.95/.98` is 0.98 to 24.95, and isn't short for 24.98.
 - **Implied tolerances** come from the `tolerance` lines, for `X`, `.X`, `.XX` and so on, and for `fraction`. If the drawing has none for `X` or for decimals, a decimal may vary by half of its last place, so 2.50 is ±0.005. Any other size without a tolerance is refused.
 - **A general tolerance** needs those lines too. A size whose name ends with the word `tolerance` or `tolerances` is refused, as `General Tolerance: .001` is, while `tolerance ring` is a size. Other wordings aren't caught: `general tol: .001` is a size, with its own row in the report, and sets no tolerance.
+- **A unit in a name** would be wrong in the drawing or in its redrawing. So a size is refused if its name has `(in)`, `(in.)`, `(inch)`, `(inches)`, `(mm)`, `(millimeters)` or `(millimetres)` anywhere in it, whichever unit the drawing has. Capitals and square brackets count too. Other wordings aren't caught: `10 mm socket`, `bore, mm`, `bore ( mm )` and `bore (dia. mm)` are sizes in the drawing's unit, and keep their names when they're redrawn. A stock item's name may have any unit, which changes nothing.
 - **`max-loss`** is how much of a tolerance the conversion may give up. A size's own figure comes first, then `--max-loss`, then the drawing's, and then 10%. If `--max-loss` is repeated, the last counts. Millimeters seldom have exact inches, so 0% may be refused in that direction.
 - **`fit SHAFT in HOLE`** pairs two sizes from the lines above it. Neither can be a radius, a MAX, a MIN or a reference, and those have no row in the stock table.
 - **A comment** begins at a line's first `//`, in either kind of file. If that has a digit directly before it, and a digit or a point directly after it, the line is refused, as `.5010//.5000` is. With a space or a unit beside the slashes, as in `.5010 //.5000`, it's a comment.
@@ -146,7 +147,7 @@ The proofs begin with the sizes, fits and stock as they were read, and end with 
 - An implied tolerance is the title block's, or half of the figure's last place, as "Implied tolerances" says above. If neither applies, the size is refused. Telling whether a figure needs one and which `tolerance` line fits it, and reading those lines, are only tested.
 
 ## What's only tested
-- **Reading the notation:** lines, comments and doubled slashes, telling a size from a keyword's line, a stock line's colons, counts, symbols, closing words, MAX, MIN and references, which figure is the nominal, units, mixed numbers, shortened limits, deviations, percentages, and which of a fit's names is the shaft. So it's only tested that a well-written file is accepted, and that a mistake is found and named.
+- **Reading the notation:** lines, comments and doubled slashes, telling a size from a keyword's line, units in names, a stock line's colons, counts, symbols, closing words, MAX, MIN and references, which figure is the nominal, units, mixed numbers, shortened limits, deviations, percentages, and which of a fit's names is the shaft. So it's only tested that a well-written file is accepted, and that a mistake is found and named.
 - **The rest of the report:** its titles and headings, the As drawn, Lost and Allowed columns of the sizes, and laying the cells out as tables.
 - **The command:** its options, including collecting every `--stock`, reading the files that it names, its messages and its exit codes.
 

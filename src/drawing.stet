@@ -100,6 +100,17 @@ fn keyword_meant_by(name: Str) -> Keyword? {
   }
 }
 
+const unit_spellings: List<Text> = [
+  "in", "in.", "inch", "inches", "mm", "millimeters", "millimetres",
+]
+
+// Even the drawing's own unit counts, as in `bore (in)`, since a redrawing keeps the name.
+fn has_unit_label(name: Str) -> Bool {
+  if not name.has('(') and not name.has('[') { return false }
+  lowered = name.lower_ascii()
+  unit_spellings.any(unit => lowered.contains("({unit})") or lowered.contains("[{unit}]"))
+}
+
 pub fn parse(file: Str) -> Drawing {
   // No line is passed over, and neither is a mistake in one.
   claim if succeeds {
@@ -209,6 +220,13 @@ fn Drawing.add_dimension(edit self, line: Line, name: Str, text: Str) {
   if name.is_empty() { fail line.mistake("a size needs a name before its colon") }
   if keyword_meant_by(name) is some(keyword) {
     fail line.mistake("`{name}` can't name a size, so write that line as in `{keyword.example}`")
+  }
+
+  if has_unit_label(name) {
+    fail line.mistake(
+      "`{name}` can't name a size, "
+        + "so leave the unit out of the name, and write the figures in {@unit.plural}"
+    )
   }
 
   if @dimensions.get(name) is some(earlier) {
