@@ -745,3 +745,49 @@ test "a unit in a size's name isn't ignored" with scenarios {
     )
   })
 }
+
+test "a page break after a comment doesn't hide what follows it" with scenarios {
+  with_tool(() => {
+    write_file(
+      "part.txt",
+      "units in\n// sheet 1\u{c}tolerance .XX ±.001\nbore: 2.50 // reamed\u{c}pin: 2.49\n\u{c}\n"
+        + "#10 screw: .201 +.004 -.001\u{c}10 mm socket: 2.000-.001-.003\n"
+        + "blank: 20 -0-1 // sawn\u{c}fit pin in bore\n",
+    )
+    write_file(
+      "stock.txt",
+      "// drills\u{c}#7 drill (in): .201 in\nbar: 63.5 ±0.01 mm // ground\u{c}",
+    )
+    expect run_command("part.txt --stock stock.txt") == printed("""
+      Sizes, from inches to millimeters
+      Size          As drawn               Limits (in)     Limits (mm)        Lost  Allowed
+      bore          2.50 (implied ±0.001)  2.499 to 2.501  63.475 to 63.525  1.58%      10%
+      pin           2.49 (implied ±0.001)  2.489 to 2.491  63.221 to 63.271  1.58%      10%
+      #10 screw     .201 +.004 -.001       0.200 to 0.205  5.08 to 5.20      5.52%      10%
+      10 mm socket  2.000-.001-.003        1.997 to 1.999  50.724 to 50.774  1.58%      10%
+      blank         20 -0-1                19 to 20        483 to 508        1.58%      10%
+
+      Clearances, which are negative where the parts interfere
+      Shaft  Hole  As drawn (in)   Converted (mm)  Fit
+      pin    bore  0.008 to 0.012  0.204 to 0.304  clearance
+
+      Stock within the drawn limits
+      Size          Stock          Listed as      Note
+      bore          bar            63.5 ±0.01 mm
+      pin           (none)
+      #10 screw     #7 drill (in)  .201 in        no tolerance listed
+      10 mm socket  (none)
+      blank         (none)
+      """)
+  })
+}
+
+test "a page break adds nothing to a mistake's line number" with scenarios {
+  with_tool(() => {
+    write_file("part.txt", "units in\n\u{c}\nwidth: 2.50 // sheet 1\u{c}bore: oops\n")
+    expect run_command("part.txt")
+      == refused(1, "part.txt:3: {notation.Problem.not_a_size.message}")
+    write_file("part.txt", concat(["units in\n\u{c}\n// sheet 1\u{c}bore: .5 ", [u8(0xb1)], ".1"]))
+    expect run_command("part.txt") == refused(1, "part.txt:3: {not_utf8}")
+  })
+}
