@@ -1,11 +1,13 @@
-table Ending          | text: Str {
-  line_feed           | "\n"
-  windows             | "\r\n"
-  carriage_return     | "\r"
-  vertical_tab        | "\u{b}"
-  next_line           | "\u{85}"
-  line_separator      | "\u{2028}"
-  paragraph_separator | "\u{2029}"
+table Ending          | text: Str   | lines_ended: Int {
+  line_feed           | "\n"        | 1
+  windows             | "\r\n"      | 1
+  carriage_return     | "\r"        | 1
+  vertical_tab        | "\u{b}"     | 1
+  next_line           | "\u{85}"    | 1
+  line_separator      | "\u{2028}"  | 1
+  paragraph_separator | "\u{2029}"  | 1
+  page_break          | "\u{c}"     | 0
+  page_break_in_crlf  | "\r\u{c}\n" | 2
 }
 
 table Content | text: Str           | entry: Str {
@@ -19,13 +21,14 @@ test "each line's entry is found, with its number, however the lines end" (
   written: List<(Content, Ending)>,
   last: Content,
 ) {
-  var file = "", expected = List<Line>()
-  for index, (content, ending) in written {
+  var file = "", expected = List<Line>(), number = 1
+  for (content, ending) in written {
     file.add("{content.text}{ending.text}")
-    expected.push(Line { number: index + 1, entry: content.entry })
+    expected.push(Line { number, entry: content.entry })
+    number += ending.lines_ended
   }
 
   file.add(last.text)
-  expected.push(Line { number: written.size + 1, entry: last.entry })
+  expected.push(Line { number, entry: last.entry })
   expect entries(file) == expected.filter(line => not line.entry.is_empty())
 }

@@ -791,3 +791,27 @@ test "a page break adds nothing to a mistake's line number" with scenarios {
     expect run_command("part.txt") == refused(1, "part.txt:3: {not_utf8}")
   })
 }
+
+// The report for a drawing and a stock list, or the first mistake without its line.
+fn outcome(source: Str, list: Str) -> Text {
+  report.text(sheet.convert(drawing.parse(source), none), stock.parse(list)) catch mistake {
+    mistake.message
+  }
+}
+
+test "a page break reads as a new line does, wherever it is in either kind of file" {
+  source = sample_drawing.utf8_lossy()
+  list = sample_stock.utf8_lossy()
+  (is_drawing, characters) = each((true, source.char_list()), (false, list.char_list()))
+  for at in 0..=characters.size {
+    start = characters[..at].map(character => "{character}").join("")
+    end = characters[at..].map(character => "{character}").join("").trim_prefix("\n")
+    paged = "{start}\u{c}{end}"
+    plain = "{start}\n{end}"
+    if is_drawing {
+      expect outcome(paged, list) == outcome(plain, list)
+    } else {
+      expect outcome(source, paged) == outcome(source, plain)
+    }
+  }
+}
