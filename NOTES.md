@@ -13,6 +13,7 @@
 6. A figure is read and printed exactly. If a line could mean two things or can't be read exactly, I'm told which line, and get no report.
 7. The program reads every drawing that it redraws, and finds there exactly the converted limits and the same fits.
 8. With `--centered`, every size that has two limits is written with `±`.
+9. A page break never hides a size, a tolerance, a fit or a stock item.
 
 ## Other rules
 - If the title block gives no tolerance for whole numbers or decimals, a decimal may vary by half of its last place, so 2.50 is ±0.005. If it gives any, even just `tolerance X`, a figure with another number of places is refused. A whole number or a fraction is refused unless the drawing gives it a tolerance.
@@ -34,5 +35,5 @@
 - As in ISO 286, a fit whose least clearance is exactly zero is a clearance fit, and one whose most is exactly zero is an interference fit.
 - Names are case-sensitive, and a drawing's can't repeat. A name is refused, in capitals too, if it's a keyword or reads as a keyword's line: `tolerance X`, `max-loss …`, `fit … in …`, any name with a word such as `.XX`, or one whose last word is `tolerance` or `tolerances`. A no-break space separates those words too. A size's name is also refused if it has a unit by itself in round or square brackets, as in `bore (mm)`. A fit can't use a name that has the word `in` inside it.
 - Stock that's exactly on a limit is within it. Matches are in the lists' order.
-- A line ends at LF, CR LF, CR, a vertical tab, or U+0085, U+2028 or U+2029.
+- A line ends at LF, CR LF, CR, a vertical tab, or U+0085, U+2028 or U+2029. A form feed ends an entry and any comment, but adds nothing to the line numbers.
 - Only the first mistake is reported. The drawing is checked first, and then each stock list in order. In each file, the first line that isn't UTF-8 comes before any other mistake, even if the bytes are in a comment. `--redraw` refuses a size that needs more than 12 places only if the drawing has no other mistake. `--centered` refuses a middle that needs 13 only if `--redraw` alone would refuse nothing.

@@ -9,6 +9,10 @@ pub data Mistake { line: Int, message: Text }
 // name or a comment. CR LF comes before CR, so that it counts once.
 const other_endings: List<Text> = ["\r\n", "\r", "\u{b}", "\u{85}", "\u{2028}", "\u{2029}"]
 
+// A page break ends an entry and its comment too, but editors don't count it as a line's end. So
+// several entries can have the same number.
+const form_feed = '\u{c}'
+
 fn with_line_feeds(file: Str) -> Text {
   var text: Text = file
   for ending in other_endings { text = text.replace(ending, "\n") }
@@ -33,11 +37,13 @@ pub fn decode(file: [u8]) -> Str {
 pub fn entries(file: Str) -> List<Line> {
   var found = List<Line>()
   for index, line in with_line_feeds(file.trim_prefix("\u{feff}")).lines() {
-    (before, comment) = line.cut_text("//")
-    entry = before.trim()
-    if entry.is_empty() { continue }
-    has_doubled_slash = comment is some(after) and is_between_figures(before, after)
-    found.push(Line { number: index + 1, entry, has_doubled_slash })
+    for piece in line.split(form_feed) {
+      (before, comment) = piece.cut_text("//")
+      entry = before.trim()
+      if entry.is_empty() { continue }
+      has_doubled_slash = comment is some(after) and is_between_figures(before, after)
+      found.push(Line { number: index + 1, entry, has_doubled_slash })
+    }
   }
 
   found
