@@ -815,3 +815,14 @@ test "a page break reads as a new line does, wherever it is in either kind of fi
     }
   }
 }
+
+test "a size or an item that's commented out with # or -- isn't read" with scenarios {
+  with_tool(() => {
+    advice = "a comment begins with //, and a name can't begin with -- or with # and no digit"
+    write_file("part.txt", "units in\n#10 screw: .201\n  # pin: .490\npin: .495\n")
+    expect run_command("part.txt --redraw") == refused(1, "part.txt:3: {advice}")
+    write_file("part.txt", "units in\npin: .500\n")
+    write_file("bar.txt", "#7 drill: .201 in\n-- rod: .5 in\n")
+    expect run_command("part.txt --stock bar.txt") == refused(1, "bar.txt:2: {advice}")
+  })
+}
