@@ -826,3 +826,41 @@ test "a size or an item that's commented out with # or -- isn't read" with scena
     expect run_command("part.txt --stock bar.txt") == refused(1, "bar.txt:2: {advice}")
   })
 }
+
+test "any entry that's commented out with # or -- is refused at its line" {
+  marker =
+    each("", " ", "\t ", "// sheet 1\u{c}") + each("#", "# ", "##", "#\t1", "--", "-- ", "--1")
+  advice = "a comment begins with //"
+  entries: List<Text> = [
+    "units in",
+    "max-loss 5%",
+    "tolerance .XX ±.01",
+    "pin: .49 in",
+    "bore: .50 in",
+    "fit pin in bore",
+  ]
+
+  for at, entry in entries {
+    for rest in [entry, "", "// 1", ".5 rod: .5 in", "a: .5//.4 in"] {
+      source = (entries[..at].list() + ["{marker}{rest}"] + entries[at + 1..].list()).join("\n")
+      expect drawing.parse(source) fails Mistake { line, message }
+        and line == at + 1
+        and message.starts_with(advice)
+      list = "rod: .5 in\n".repeat(at) + "{marker}{rest}\nbar: 1 in"
+      expect stock.parse(list) fails Mistake { line, message }
+        and line == at + 1
+        and message.starts_with(advice)
+    }
+  }
+}
+
+test "an entry that's commented out is reported only if it's the first mistake" {
+  expect drawing.parse("units in\na: 1 ±0\n# b: 1.0") fails Mistake { line: 2, .. }
+  expect stock.parse("rod\n-- bar: 1 in") fails Mistake { line: 1, .. }
+}
+
+test "a name that's only like a comment is read, in either kind of file" {
+  name = each("#{each(0..10)} screw", "-A- datum", "- - pin", "pin # 2", "pin -- old", "; pin")
+  expect drawing.parse("units in\n {name}: .500 // # --").dimensions.keys() == [name]
+  expect stock.parse("// # bars\n\t{name}: .5 in").map(item => item.name) == [name]
+}
