@@ -36,4 +36,5 @@
 - Names are case-sensitive, and a drawing's can't repeat. A name is refused, in capitals too, if it's a keyword or reads as a keyword's line: `tolerance X`, `max-loss …`, `fit … in …`, any name with a word such as `.XX`, or one whose last word is `tolerance` or `tolerances`. A no-break space separates those words too. A size's name is also refused if it has a unit by itself in round or square brackets, as in `bore (mm)`. A fit can't use a name that has the word `in` inside it.
 - Stock that's exactly on a limit is within it. Matches are in the lists' order.
 - A line ends at LF, CR LF, CR, a vertical tab, or U+0085, U+2028 or U+2029. A form feed ends an entry and any comment, but adds nothing to the line numbers.
+- In either kind of file, an entry is refused if it begins with `--`, or with a `#` that has no digit directly after it.
 - Only the first mistake is reported. The drawing is checked first, and then each stock list in order. In each file, the first line that isn't UTF-8 comes before any other mistake, even if the bytes are in a comment. `--redraw` refuses a size that needs more than 12 places only if the drawing has no other mistake. `--centered` refuses a middle that needs 13 only if `--redraw` alone would refuse nothing.

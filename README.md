@@ -70,7 +70,8 @@ fit pin in bore
 - **A unit in a name** would be wrong in the drawing or in its redrawing. So a size is refused if its name has `(in)`, `(in.)`, `(inch)`, `(inches)`, `(mm)`, `(millimeters)` or `(millimetres)` anywhere in it, whichever unit the drawing has. Capitals and square brackets count too. Other wordings aren't caught: `10 mm socket`, `bore, mm`, `bore ( mm )` and `bore (dia. mm)` are sizes in the drawing's unit, and keep their names when they're redrawn. A stock item's name may have any unit, which changes nothing.
 - **`max-loss`** is how much of a tolerance the conversion may give up. A size's own figure comes first, then `--max-loss`, then the drawing's, and then 10%. If `--max-loss` is repeated, the last counts. Millimeters seldom have exact inches, so 0% may be refused in that direction.
 - **`fit SHAFT in HOLE`** pairs two sizes from the lines above it. Neither can be a radius, a MAX, a MIN or a reference, and those have no row in the stock table.
-- **A comment** begins at a line's first `//`, in either kind of file. If that has a digit directly before it, and a digit or a point directly after it, the line is refused, as `.5010//.5000` is. With a space or a unit beside the slashes, as in `.5010 //.5000`, it's a comment.
+- **A comment** begins at an entry's first `//`, in either kind of file. If that has a digit directly before it, and a digit or a point directly after it, the line is refused, as `.5010//.5000` is. With a space or a unit beside the slashes, as in `.5010 //.5000`, it's a comment.
+- **`#` and `--` don't begin a comment.** In either kind of file, an entry is refused if it begins, after any spaces or tabs, with `--`, or with a `#` that has no digit directly after it. `#10 screw` and `#7 drill` are names. So `#10 mm socket: .394` is still read, even if you meant to comment out `10 mm socket`. Other markers aren't caught: `; pin: .490` and `* pin: .490` are sizes under those names.
 - **A page break,** or form feed, ends an entry and any comment before it, in either kind of file. What follows is a new entry. It adds nothing to the line numbers in messages.
 - **A stock list** has a line such as `ground rod: 12 +0 -0.011 mm` for each item, in either unit. A line with a second colon is refused, so other details go in a comment, as in `rod: .5 in // length: 36 in`. An item's size is what follows its only colon, so `rod .5 in, length: 36 in` is 36 inches. An item matches if all of its tolerance is within the drawn limits. The report notes one that's outside the narrower converted limits, or that lists no tolerance. Only sizes are compared, so a drill can match a pin.
 - **Several stock lists,** as in `--stock bar.txt --stock drills.txt`, are searched as if they were one, in the order given. An item that's listed twice is shown twice.
@@ -148,7 +149,7 @@ The proofs begin with the sizes, fits and stock as they were read, and end with 
 - An implied tolerance is the title block's, or half of the figure's last place, as "Implied tolerances" says above. If neither applies, the size is refused. Telling whether a figure needs one and which `tolerance` line fits it, and reading those lines, are only tested.
 
 ## What's only tested
-- **Reading the notation:** lines, page breaks, comments and doubled slashes, telling a size from a keyword's line, units in names, a stock line's colons, counts, symbols, closing words, MAX, MIN and references, which figure is the nominal, units, mixed numbers, shortened limits, deviations, percentages, and which of a fit's names is the shaft. So it's only tested that a well-written file is accepted, and that a mistake is found and named.
+- **Reading the notation:** lines, page breaks, comments, `#` and `--`, doubled slashes, telling a size from a keyword's line, units in names, a stock line's colons, counts, symbols, closing words, MAX, MIN and references, which figure is the nominal, units, mixed numbers, shortened limits, deviations, percentages, and which of a fit's names is the shaft. So it's only tested that a well-written file is accepted, and that a mistake is found and named.
 - **The rest of the report:** its titles and headings, the As drawn, Lost and Allowed columns of the sizes, and laying the cells out as tables.
 - **The command:** its options, including collecting every `--stock`, reading the files that it names, its messages and its exit codes.
 

@@ -54,9 +54,18 @@ fn is_between_figures(before: [u8], after: [u8]) -> Bool {
   before.last() is some('0'..='9') and after.first() is some('0'..='9' | '.')
 }
 
-// A doubled slash is refused here, and not by `entries`, so that mistakes on earlier lines come
-// first.
+// Other kinds of file begin a comment with # or --, but here it would be read as part of a name.
+// `#10 screw` is a name.
+fn looks_commented_out(entry: [u8]) -> Bool {
+  entry.starts_with("--") or entry.starts_with("#") and entry.get(1) is not some('0'..='9')
+}
+
+// An entry is refused here, and not by `entries`, so that mistakes on earlier lines come first.
 pub fn Line.text(self) -> Str {
+  if looks_commented_out(@entry) {
+    fail @mistake("a comment begins with //, and a name can't begin with -- or with # and no digit")
+  }
+
   if @has_doubled_slash {
     fail @mistake(
       "write one slash between figures, as in .5010/.5000, or a space before a comment's //"
