@@ -864,3 +864,14 @@ test "a name that's only like a comment is read, in either kind of file" {
   expect drawing.parse("units in\n {name}: .500 // # --").dimensions.keys() == [name]
   expect stock.parse("// # bars\n\t{name}: .5 in").map(item => item.name) == [name]
 }
+
+test "a date isn't taken for a size" with scenarios {
+  with_tool(() => {
+    write_file("part.txt", "units in\nblank: 20+0-1\ndate: 2027-01-07\nbore: .500\n")
+    expect run_command("part.txt --redraw") == refused(
+      1,
+      "part.txt:3: put a date or a part number in a comment, after //, "
+        + "or write a size's deviations with spaces, as in 20 0 -1",
+    )
+  })
+}
