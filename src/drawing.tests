@@ -240,3 +240,23 @@ test "a doubled slash is reported only if it's the first mistake" {
   expect refusal("units in\na: 1 ±0\nb: .5//.4") == "2: `a` has a tolerance of zero"
   expect refusal("units in\nb: .5//.4\na: 1 ±0").starts_with("2: write one slash")
 }
+
+test "no date or part number with two hyphens is a size" (unit: Unit, numbers: (u32, u8, u16)) {
+  padded = [Int(numbers.0), numbers.1, numbers.2].map(n => n.zero_pad(sim.one_of([1, 2, 4, 40])))
+  start = sim.one_of(["", " ", "\t "])
+  end = sim.one_of(["", " ", ", max-loss 5%", " ,max-loss 0%", " // issued"])
+  expect refusal("units {unit.symbol}\na: 1.0\nb:{start}{padded.join("-")}{end}")
+    .starts_with("3: put a date or a part number in a comment")
+}
+
+test "any other size with hyphens is read" {
+  (size, limits) = each(
+    (each("20 0 -1", "20 -0-1", "20-0 -1", "20- 0-1", "20+0-1", "20-1+0", "20−0−1"), "19 to 20"),
+    (each("20.0-0-1", "20-0-1.0", "20-0/-1", "20-0-1 in", "20-0-1\""), "19 to 20"),
+    (each("Ø20-0-1", "R20-0-1", "2X 20-0-1", "20-0-1 THRU"), "19 to 20"),
+    ("2.000-.001-.003", "1.997 to 1.999"),
+    (each("1-1/2", "2-1/4 -1/2 -1"), "1.25 to 1.75"),
+    ("20-0-1/2", "19.5 to 20"),
+  )
+  expect limits_of(parse("units in\ntolerance fraction ±1/4\na: {size}"), "a") == limits
+}

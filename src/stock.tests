@@ -44,6 +44,10 @@ test "an item's size is what follows its only colon" {
   expect names_within(".4 to .6", list).is_empty()
 }
 
+test "an item isn't taken for a date, since it has a unit" {
+  expect names_within("19 to 20", "blank: 20-0-1 in") == ["blank"]
+}
+
 test "an empty list matches nothing" { expect names_within("0 to 9", "").is_empty() }
 
 test "mistakes in a list" {
