@@ -22,7 +22,7 @@
 - Stock is matched to the drawn limits, and is marked if it's outside the converted ones.
 - A written figure has to be exact in 12 decimal places, so 1/4096 is read and 1/3 is refused. No length may be over a billion inches. These bounds keep the arithmetic exact.
 - A drawing's size is refused if its tolerance is zero or its lower limit is below zero. So is a MAX of zero, and a MAX, a MIN or a reference with a tolerance beside it. `0 MIN` and `0 REF` are read. `max-loss` runs from 0% to 99.99%.
-- Notation that could mean two things is refused: `.500-.502`, one deviation by itself, `1 / 2`, `3/2`, `2 000`, any fraction in millimeters (so write `100 +1/0` as `100 +1 0`), and a limit in either unit that's a whole number after a slash, as in `2.3/8`, `.499/500` or `24.95/98`. Angles and ISO classes such as H7 aren't read.
+- Notation that could mean two things is refused: `.500-.502`, one deviation by itself, `1 / 2`, `3/2`, `2 000`, any fraction in millimeters (so write `100 +1/0` as `100 +1 0`), and a limit in either unit that's a whole number after a slash, as in `2.3/8`, `.499/500` or `24.95/98`. So is a drawing's size that's only three whole numbers joined by hyphens, as `2027-01-07` and `20-0-1` are. Angles and ISO classes such as H7 aren't read.
 - A size may begin with Ø or ⌀, and a figure may end with its unit, which has to be the drawing's.
 - Callouts are in capitals, and only in drawings. In order, one may have a count of 1 or more and a space, `Ø` or `R`, its figures, `MAX`, `MIN` or `REF`, and then `THRU`, `TYP` or both, in either order. A word needs no space after a figure, as in `R.03MAX`.
 - A reference's brackets hold just its symbol and its figure, so `Ø(1.50)`, `(2X 1.50)` and `(1.50) REF` are refused.

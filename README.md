@@ -65,6 +65,7 @@ fit pin in bore
 - **A MAX, a MIN or a reference** has one figure and no tolerance, and a MAX can't be zero. A MAX is rounded down, but never to zero, a MIN up, and a reference to the nearest, with a tie going up. Its allowance and Lost are shares of one unit in its last written place, or of 1/64 inch for a fraction or a mixed number. So at 10%, `.03 MAX` may move .001 inch, and becomes `0.76 MAX`.
 - **A reference may round to zero,** since no part is made to it. At 10%, `1/1024 REF` becomes `0 REF`. Only a fraction below 1/64 inch can, and a small enough `max-loss` prevents it: at 5%, that one is `0.02 REF`.
 - **A limit after a slash** can't be a whole number, in a drawing or a stock list. `24.95/98` is refused, and so is `24.98/25`, which is written `24.98/25.00`, `25/24.98` or `24.98 to 25`. A deviation can, as in `20 +0.021/0`. A limit that begins with a point is read as it stands, so `24.95/.98` is 0.98 to 24.95, and isn't short for 24.98.
+- **A date or a part number** belongs in a comment. A drawing's size is refused if all that it has, apart from any `, max-loss`, is three whole numbers joined by hyphens with no spaces, as in `2027-01-07`. So `20-0-1` is written `20 0 -1`. Other forms aren't caught: `20 -0-1`, `20+0-1`, `2.000-.001-.003`, `Ø20-0-1` and `1-1/2` are sizes, and so are `date: 2027 - 01 - 07` and `revision: 1.2`.
 - **Implied tolerances** come from the `tolerance` lines, for `X`, `.X`, `.XX` and so on, and for `fraction`. If the drawing has none for `X` or for decimals, a decimal may vary by half of its last place, so 2.50 is ±0.005. Any other size without a tolerance is refused.
 - **A general tolerance** needs those lines too. A size whose name ends with the word `tolerance` or `tolerances` is refused, as `General Tolerance: .001` is, while `tolerance ring` is a size. Other wordings aren't caught: `general tol: .001` is a size, with its own row in the report, and sets no tolerance.
 - **A unit in a name** would be wrong in the drawing or in its redrawing. So a size is refused if its name has `(in)`, `(in.)`, `(inch)`, `(inches)`, `(mm)`, `(millimeters)` or `(millimetres)` anywhere in it, whichever unit the drawing has. Capitals and square brackets count too. Other wordings aren't caught: `10 mm socket`, `bore, mm`, `bore ( mm )` and `bore (dia. mm)` are sizes in the drawing's unit, and keep their names when they're redrawn. A stock item's name may have any unit, which changes nothing.
@@ -149,7 +150,7 @@ The proofs begin with the sizes, fits and stock as they were read, and end with 
 - An implied tolerance is the title block's, or half of the figure's last place, as "Implied tolerances" says above. If neither applies, the size is refused. Telling whether a figure needs one and which `tolerance` line fits it, and reading those lines, are only tested.
 
 ## What's only tested
-- **Reading the notation:** lines, page breaks, comments, `#` and `--`, doubled slashes, telling a size from a keyword's line, units in names, a stock line's colons, counts, symbols, closing words, MAX, MIN and references, which figure is the nominal, units, mixed numbers, shortened limits, deviations, percentages, and which of a fit's names is the shaft. So it's only tested that a well-written file is accepted, and that a mistake is found and named.
+- **Reading the notation:** lines, page breaks, comments, `#` and `--`, doubled slashes, telling a size from a keyword's line, units in names, dates, a stock line's colons, counts, symbols, closing words, MAX, MIN and references, which figure is the nominal, units, mixed numbers, shortened limits, deviations, percentages, and which of a fit's names is the shaft. So it's only tested that a well-written file is accepted, and that a mistake is found and named.
 - **The rest of the report:** its titles and headings, the As drawn, Lost and Allowed columns of the sizes, and laying the cells out as tables.
 - **The command:** its options, including collecting every `--stock`, reading the files that it names, its messages and its exit codes.
 

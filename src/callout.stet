@@ -44,6 +44,7 @@ pub fn parse(text: Str, unit: Unit) -> Callout {
       }
   }
 
+  if is_date_like(text.trim()) { fail Problem.date_like }
   (count, after_count) = cut_count(text.trim())
   (body, closing) = cut_closing(after_count)
   (inner, kind) = cut_kind(body)
@@ -55,6 +56,15 @@ pub fn parse(text: Str, unit: Unit) -> Callout {
   }
 
   Callout { marks, size: :ranged(written) }
+}
+
+// 2027-01-07 would be read as 2027 with two deviations. Any mark, point or unit shows it's a size.
+fn is_date_like(text: Str) -> Bool {
+  text.count("-") == 2 and text.split('-').all(part => is_whole_number(part))
+}
+
+fn is_whole_number(text: Str) -> Bool {
+  not text.is_empty() and text.bytes.all(byte => byte.is_digit())
 }
 
 fn as_single(kind: Kind, written: Written, unit: Unit) -> Single {
@@ -78,7 +88,7 @@ fn last_place(form: Form, unit: Unit) -> Length {
 fn cut_count(text: Str) -> (Text?, Str) {
   word = text.words().first() else return (none, text)
   number = word.strip_suffix("X") else return (none, text)
-  if number.is_empty() or not number.bytes.all(byte => byte.is_digit()) { return (none, text) }
+  if not is_whole_number(number) { return (none, text) }
   if number.bytes.all(byte => byte == '0') { fail Problem.zero_count }
   (word, text.trim_prefix(word).trim_start())
 }

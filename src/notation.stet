@@ -19,6 +19,9 @@ pub table Problem | message: Str {
   slashed_whole   | "write a mixed number as in 2 3/8, or both limits in full, as in .998/1.000"
   shortened_limit | "write both limits in full, as in 24.95/24.98, 24.98/25.00 or 24.98 to 25"
   grouped_digits  | "write a figure with no spaces between its digits, as in 2000"
+  date_like
+    | "put a date or a part number in a comment, after //, "
+      + "or write a size's deviations with spaces, as in 20 0 -1"
   too_many_places | "a figure has to be exact in {max_written_places} decimal places"
   too_large       | "this size is too large"
   negative        | "the lower limit is below zero"
