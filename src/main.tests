@@ -875,3 +875,14 @@ test "a date isn't taken for a size" with scenarios {
     )
   })
 }
+
+test "a decimal with too many places isn't told that it's inexact" with scenarios {
+  with_tool(() => {
+    write_file("part.txt", "units in\nbore: .5000000000000 ±.001\n")
+    expect run_command("part.txt")
+      == refused(1, "part.txt:2: a decimal may have at most 12 decimal places")
+    write_file("part.txt", "units in\nbore: 1/3 ±.001\n")
+    expect run_command("part.txt")
+      == refused(1, "part.txt:2: a figure has to be exact in 12 decimal places")
+  })
+}
