@@ -123,6 +123,39 @@ test "a fraction with huge numbers is refused" {
   expect parsed(each("1/{huge}", "{huge}/{huge}9")) fails :too_many_places
 }
 
+fn refusal(text: Str, unit: Unit) -> Text {
+  _ = parse_size(text, unit) catch problem { return problem.message }
+  "accepted"
+}
+
+test "a decimal is refused for the places that it's written with, whatever its value" (
+  unit: Unit,
+  decimals: Thousandths,
+) {
+  (start, end) = sim.one_of([("", ""), ("", " ±.1"), ("2 ±", ""), ("2 +0 -", ""), ("2 to ", "")])
+  for places in 4..=60 {
+    figure = "1.{decimals.zero_pad(3).pad_end(places - 1, '0')}{sim.one_of([0, 1])}"
+    expect refusal("{start}{figure}{end}", unit)
+      == if places <= 12 { "accepted" } else { "a decimal may have at most 12 decimal places" }
+  }
+}
+
+test "a fraction is refused for a reason that's true of it" (part: SixtyFourths) {
+  whole = sim.one_of(["", "1 ", "1-", "2 ±"])
+  for zeros in 0..=16 {
+    scale = "0".repeat(zeros)
+    expect refusal("{whole}{part}{scale}/64{scale}", :inch) == "accepted"
+    expect refusal("{whole}{part}{scale}/67{scale}", :inch)
+      == "a figure has to be exact in 12 decimal places"
+  }
+
+  for zeros in 18..=40 {
+    scale = "0".repeat(zeros)
+    expect refusal("{whole}{part}{scale}/64{scale}", :inch)
+      .starts_with("write this fraction with smaller numbers")
+  }
+}
+
 test "a figure reads back as it was written" (unit: Unit, steps: u16, places: u8) {
   kept = Int(places) % (max_written_places + 1)
   length = unit.step(kept) * steps
