@@ -20,7 +20,7 @@
 - The usual allowance is 10% of each size's whole tolerance, counting both ends together. For a MAX, a MIN or a reference, it and Lost are shares of one unit in the last written place, or of 1/64 inch for a fraction or a mixed number.
 - A MAX is rounded down, but never to zero, a MIN up, and a reference to the nearest, with a tie going up. Each gets the fewest places that move it by no more than its allowance, and is shown with no trailing zeros. A reference may round to zero.
 - Stock is matched to the drawn limits, and is marked if it's outside the converted ones.
-- A written figure has to be exact in 12 decimal places, so 1/4096 is read and 1/3 is refused. No length may be over a billion inches. These bounds keep the arithmetic exact.
+- A decimal may be written with at most 12 places, even if the rest are zeros. A fraction has to be exact in 12, so 1/4096 is read and 1/3 is refused, and its numbers have to be below 2^63. No length may be over a billion inches. These bounds keep the arithmetic exact.
 - A drawing's size is refused if its tolerance is zero or its lower limit is below zero. So is a MAX of zero, and a MAX, a MIN or a reference with a tolerance beside it. `0 MIN` and `0 REF` are read. `max-loss` runs from 0% to 99.99%.
 - Notation that could mean two things is refused: `.500-.502`, one deviation by itself, `1 / 2`, `3/2`, `2 000`, any fraction in millimeters (so write `100 +1/0` as `100 +1 0`), and a limit in either unit that's a whole number after a slash, as in `2.3/8`, `.499/500` or `24.95/98`. So is a drawing's size that's only three whole numbers joined by hyphens, as `2027-01-07` and `20-0-1` are. Angles and ISO classes such as H7 aren't read.
 - A size may begin with Ø or ⌀, and a figure may end with its unit, which has to be the drawing's.

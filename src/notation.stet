@@ -22,7 +22,11 @@ pub table Problem | message: Str {
   date_like
     | "put a date or a part number in a comment, after //, "
       + "or write a size's deviations with spaces, as in 20 0 -1"
-  too_many_places | "a figure has to be exact in {max_written_places} decimal places"
+  too_many_places | "a decimal may have at most {max_written_places} decimal places"
+  inexact         | "a figure has to be exact in {max_written_places} decimal places"
+  huge_fraction
+    | "write this fraction with smaller numbers, "
+      + "and note that a figure has to be exact in {max_written_places} decimal places"
   too_large       | "this size is too large"
   negative        | "the lower limit is below zero"
   zero_count      | "a count has to be 1 or more, as in 4X"
@@ -238,8 +242,8 @@ fn eat_fraction(edit input: Scanner, unit: Unit) -> Length? {
 
   // These two refusals keep limits such as 15/16 mm and 3/2 from being read as one size.
   if unit != :inch { fail Problem.metric_fraction }
-  numerator = above.to_int() else fail Problem.too_many_places
-  denominator = below.to_int() else fail Problem.too_many_places
+  numerator = above.to_int() else fail Problem.huge_fraction
+  denominator = below.to_int() else fail Problem.huge_fraction
   if numerator >= denominator { fail Problem.improper }
   fraction_of_inch(numerator, denominator)
 }
@@ -252,7 +256,7 @@ fn fraction_of_inch(numerator: Int, denominator: Int) -> Length {
   }
 
   scaled = i128(numerator) * 10.pow(max_written_places)
-  if scaled % denominator != 0 { fail Problem.too_many_places }
+  if scaled % denominator != 0 { fail Problem.inexact }
   scaled / denominator * Unit.inch.step(max_written_places)
 }
 

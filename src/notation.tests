@@ -112,7 +112,8 @@ test "other mistakes" {
 test "the finest and the largest figures" {
   expect parse_size(each(".000244140625", "1/4096"), :inch) is :alone(figure)
     and figure.length * 4096 == Unit.inch.step(0)
-  expect parsed(each(".0000000000001", "1/8192", "1/3")) fails :too_many_places
+  expect parsed(".0000000000001") fails :too_many_places
+  expect parsed(each("1/8192", "1/3")) fails :inexact
   expect parsed("1000000000") == "1000000000"
   expect parsed(each("1000000001", "1000000000 1/2", "1000000000 ±1")) fails :too_large
   expect parsed("9".repeat(each(20, 38, 60))) fails :too_large
@@ -120,7 +121,7 @@ test "the finest and the largest figures" {
 
 test "a fraction with huge numbers is refused" {
   huge = "9".repeat(20)
-  expect parsed(each("1/{huge}", "{huge}/{huge}9")) fails :too_many_places
+  expect parsed(each("1/{huge}", "{huge}/{huge}9")) fails :huge_fraction
 }
 
 fn refusal(text: Str, unit: Unit) -> Text {
