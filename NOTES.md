@@ -1,8 +1,7 @@
 # Notes
 
 ## Open questions about the spec
-- **May a centered size have one more place than its limits?** The ticket has no such case, but the middle of `12.700 to 12.725` needs one, so it's written `12.7125 ±0.0125`. I take rule 4 to be about the converted limits, which don't change. The alternative, `12.712 ±0.012`, isn't the middle, breaks rule 7 and can break rule 3.
-- **Should a size be refused if only its middle needs a 13th place?** It is, at its line, although `--redraw` alone writes it. The program couldn't read 13 places back, as rule 7 asks. The alternative is to write it as `--redraw` alone does, which breaks rule 8.
+None.
 
 ## Rules that must always hold
 1. Any part that's made to the converted limits, MAX and MIN included, is also good by my original drawing.
@@ -28,7 +27,7 @@
 - A reference's brackets hold just its symbol and its figure, so `Ø(1.50)`, `(2X 1.50)` and `(1.50) REF` are refused.
 - `--redraw` prints the units, the sizes and then the fits, and can't go with `--stock`. A callout keeps its count, symbol and closing words as they were typed.
 - Without `--centered`, a redrawn size that wasn't drawn as two limits, a MAX, a MIN or a reference has a nominal. It's the drawn one, rounded to the converted limits' places with a tie going up. If that takes it from within the limits to outside them, it's the nearer converted limit.
-- `--centered` needs `--redraw`. It writes each size that has two limits as the exact middle of its converted limits, `±` half of their difference. Both figures have the limits' places, or one more if the middle needs it.
+- `--centered` needs `--redraw`. It writes each size that has two limits as the exact middle of its converted limits, `±` half of their difference. Both figures have the limits' places, or one more if the middle needs it, since rule 4 is about the converted limits. If that's a 13th place, the size is refused at its line, although `--redraw` alone writes it.
 - A redrawn fit whose shaft's name ends with ` in` has a tab after that name, since it wouldn't read back as the same fit without one.
 - Both converted limits have the same number of places, and are the widest that have that many.
 - The share that's lost is rounded up to 0.01%. Nothing else in the report is rounded for display.
@@ -37,4 +36,4 @@
 - Stock that's exactly on a limit is within it. Matches are in the lists' order.
 - A line ends at LF, CR LF, CR, a vertical tab, or U+0085, U+2028 or U+2029. A form feed ends an entry and any comment, but adds nothing to the line numbers.
 - In either kind of file, an entry is refused if it begins with `--`, or with a `#` that has no digit directly after it.
-- Only the first mistake is reported. The drawing is checked first, and then each stock list in order. In each file, the first line that isn't UTF-8 comes before any other mistake, even if the bytes are in a comment. `--redraw` refuses a size that needs more than 12 places only if the drawing has no other mistake. `--centered` refuses a middle that needs 13 only if `--redraw` alone would refuse nothing.
+- Only the first mistake is reported. The drawing is checked first, and then each stock list in order. In each file, the first line that isn't UTF-8 comes before any other mistake, even if the bytes are in a comment. A size that can't be converted at 0% is named only if the rest of the drawing reads. `--redraw` refuses a size that needs more than 12 places only if the drawing has no other mistake. `--centered` refuses a middle that needs 13 only if `--redraw` alone would refuse nothing.

@@ -34,7 +34,7 @@ With no file, it reads standard input:
 It exits with 1 for a mistake in a file, which includes bytes that aren't UTF-8, and names the file and the line. It exits with 2 for a wrong option or a file that can't be read, and with 3 if the output couldn't be written. A closed pipe ends it quietly with 141.
 
 ## Writing a drawing
-A drawing is UTF-8 text. It begins with `units in` or `units mm`, then has the rest of its title block, and then its sizes and fits. This is samples/bracket.txt:
+A drawing is UTF-8 text. It begins with `units in` or `units mm`, then has the rest of its title block, and then its sizes and fits. The last line of a drawing or a stock list needs no ending, so a file that was cut short may still read. This is samples/bracket.txt:
 
 ```
 // Pivot bracket
@@ -65,16 +65,18 @@ fit pin in bore
 - **A MAX, a MIN or a reference** has one figure and no tolerance, and a MAX can't be zero. A MAX is rounded down, but never to zero, a MIN up, and a reference to the nearest, with a tie going up. Its allowance and Lost are shares of one unit in its last written place, or of 1/64 inch for a fraction or a mixed number. So at 10%, `.03 MAX` may move .001 inch, and becomes `0.76 MAX`.
 - **A reference may round to zero,** since no part is made to it. At 10%, `1/1024 REF` becomes `0 REF`. Only a fraction below 1/64 inch can, and a small enough `max-loss` prevents it: at 5%, that one is `0.02 REF`.
 - **A limit after a slash** can't be a whole number, in a drawing or a stock list. `24.95/98` is refused, and so is `24.98/25`, which is written `24.98/25.00`, `25/24.98` or `24.98 to 25`. A deviation can, as in `20 +0.021/0`. A limit that begins with a point is read as it stands, so `24.95/.98` is 0.98 to 24.95, and isn't short for 24.98.
+- **A fraction isn't two limits.** In inches, `99/100` is 0.99, and the limits are written `99 to 100`. A limit after `to` is read as it stands, so `1 1/4 to 1/2` is 0.5 to 1.25, and isn't short for 1 1/2.
+- **A decimal** may have at most 12 places, even if the rest are zeros, and a fraction has to be exact in 12.
 - **A date or a part number** belongs in a comment. A drawing's size is refused if all that it has, apart from any `, max-loss`, is three whole numbers joined by hyphens with no spaces, as in `2027-01-07`. So `20-0-1` is written `20 0 -1`. Other forms aren't caught: `20 -0-1`, `20+0-1`, `2.000-.001-.003`, `Ø20-0-1` and `1-1/2` are sizes, and so are `date: 2027 - 01 - 07` and `revision: 1.2`.
 - **Implied tolerances** come from the `tolerance` lines, for `X`, `.X`, `.XX` and so on, and for `fraction`. If the drawing has none for `X` or for decimals, a decimal may vary by half of its last place, so 2.50 is ±0.005. Any other size without a tolerance is refused.
 - **A general tolerance** needs those lines too. A size whose name ends with the word `tolerance` or `tolerances` is refused, as `General Tolerance: .001` is, while `tolerance ring` is a size. Other wordings aren't caught: `general tol: .001` is a size, with its own row in the report, and sets no tolerance.
 - **A unit in a name** would be wrong in the drawing or in its redrawing. So a size is refused if its name has `(in)`, `(in.)`, `(inch)`, `(inches)`, `(mm)`, `(millimeters)` or `(millimetres)` anywhere in it, whichever unit the drawing has. Capitals and square brackets count too. Other wordings aren't caught: `10 mm socket`, `bore, mm`, `bore ( mm )` and `bore (dia. mm)` are sizes in the drawing's unit, and keep their names when they're redrawn. A stock item's name may have any unit, which changes nothing.
-- **`max-loss`** is how much of a tolerance the conversion may give up. A size's own figure comes first, then `--max-loss`, then the drawing's, and then 10%. If `--max-loss` is repeated, the last counts. Millimeters seldom have exact inches, so 0% may be refused in that direction.
+- **`max-loss`** is how much of a tolerance the conversion may give up. A size's own figure comes first, then `--max-loss`, then the drawing's, and then 10%. If `--max-loss` is repeated, the last counts. Millimeters seldom have exact inches, so 0% may be refused in that direction. Such a size is named only if the rest of the drawing reads.
 - **`fit SHAFT in HOLE`** pairs two sizes from the lines above it. Neither can be a radius, a MAX, a MIN or a reference, and those have no row in the stock table.
 - **A comment** begins at an entry's first `//`, in either kind of file. If that has a digit directly before it, and a digit or a point directly after it, the line is refused, as `.5010//.5000` is. With a space or a unit beside the slashes, as in `.5010 //.5000`, it's a comment.
 - **`#` and `--` don't begin a comment.** In either kind of file, an entry is refused if it begins, after any spaces or tabs, with `--`, or with a `#` that has no digit directly after it. `#10 screw` and `#7 drill` are names. So `#10 mm socket: .394` is still read, even if you meant to comment out `10 mm socket`. Other markers aren't caught: `; pin: .490` and `* pin: .490` are sizes under those names.
 - **A page break,** or form feed, ends an entry and any comment before it, in either kind of file. What follows is a new entry. It adds nothing to the line numbers in messages.
-- **A stock list** has a line such as `ground rod: 12 +0 -0.011 mm` for each item, in either unit. A line with a second colon is refused, so other details go in a comment, as in `rod: .5 in // length: 36 in`. An item's size is what follows its only colon, so `rod .5 in, length: 36 in` is 36 inches. An item matches if all of its tolerance is within the drawn limits. The report notes one that's outside the narrower converted limits, or that lists no tolerance. Only sizes are compared, so a drill can match a pin.
+- **A stock list** has a line such as `ground rod: 12 +0 -0.011 mm` for each item, in either unit. A line with a second colon is refused, so other details go in a comment, as in `rod: .5 in // length: 36 in`. An item's size is what follows its only colon, so `rod .5 in, length: 36 in` is 36 inches. An item matches if all of its tolerance is within the drawn limits. The report notes one that's outside the narrower converted limits, or that lists no tolerance. Only sizes are compared, so a drill can match a pin. An empty list matches nothing.
 - **Several stock lists,** as in `--stock bar.txt --stock drills.txt`, are searched as if they were one, in the order given. An item that's listed twice is shown twice.
 
 ## The converted drawing
@@ -92,7 +94,7 @@ pin: 12.662 to 12.687
 fit pin in bore
 ```
 
-- A callout keeps its count, symbol and closing words. Comments, the rest of the title block and each size's `max-loss` are left out.
+- A callout keeps its count, symbol and closing words. Comments, the rest of the title block and each size's `max-loss` are left out. So a note for the shop belongs in the name, as in `bore after plating: .500 ±.001`.
 - Two limits, a MAX, a MIN and a reference are written as in the report's converted Limits column.
 - Any other size has its drawn nominal, rounded to the converted limits' places, with a tie going up. If that would take it from within the limits to outside them, it's the nearer converted limit. The tolerance is written with `±` if it's the same both ways, and otherwise as the upper and then the lower deviation.
 - A size that needs more than 12 places is refused at its line, since no drawing can have that many.

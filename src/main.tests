@@ -886,3 +886,11 @@ test "a decimal with too many places isn't told that it's inexact" with scenario
       == refused(1, "part.txt:2: a figure has to be exact in 12 decimal places")
   })
 }
+
+test "a size that can't be converted at 0% is named only if the rest reads" with scenarios {
+  with_tool(() => {
+    input = "units mm\na: 10 ±0.1, max-loss 0%\n"
+    expect run_command("", input: input).stderr.contains("standard input:2: ")
+    expect run_command("", input: "{input}b: oops").stderr.contains("standard input:3: ")
+  })
+}

@@ -47,6 +47,11 @@ test "a limit that begins with a point isn't taken as cut short" {
   expect parsed("24.95/.98", each(Unit.all)) == "0.98 to 24.95"
 }
 
+test "a fraction isn't taken for two limits, nor a limit after `to` as cut short" {
+  expect parsed("99/100") == "0.99"
+  expect parsed("1 1/4 to 1/2") == "0.5 to 1.25"
+}
+
 test "what could mean two things is refused" {
   expect parsed(each(".500-.502", ".500-502", ".500 +.002", "1-1/64 +0")) fails :one_deviation
   expect parsed("15/16", :millimeter) fails :metric_fraction

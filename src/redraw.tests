@@ -29,6 +29,11 @@ test "only the units, the sizes and then the fits are written" {
     == "units mm\nmain bore: 63.5 ±0.2\npin: 60.96 to 62.23\ncap: 26 MIN\nfit pin in main bore\n"
 }
 
+test "a note reaches the shop in a name, and not in a comment" {
+  expect redrawn("units in\nbore after plating: .500 ±.001 // reamed")
+    == "units mm\nbore after plating: 12.700 ±0.025\n"
+}
+
 test "a callout keeps its marks" {
   expect metric("4X  Ø .250 ±.005THRU") == "4X Ø6.35 ±0.12 THRU"
   expect metric("⌀.5010/.5000 TYP THRU") == "⌀12.700 to 12.725 TYP THRU"
@@ -204,6 +209,10 @@ const odd_names: List<Text> = [
   "a, b",
   "4X R",
   "fit a",
+  "#1",
+  "-",
+  "(in",
+  "mm)",
   "\u{feff}a",
 ]
 
