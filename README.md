@@ -1,8 +1,31 @@
 # drawing-limits
 
-Converts a drawing's toleranced sizes from inches to millimeters, or back. It rounds each pair of limits inward, to the fewest decimal places that keep enough of the tolerance. It prints both systems, the clearances of paired holes and shafts, and the stock that falls within the limits. Or it writes the converted drawing for the shop, with each tolerance centered if you like.
+This command converts a drawing's toleranced sizes from inches to millimeters, or back. It's for a designer who sends a drawing to a shop that works in the other system, and needs figures that still make acceptable parts. It rounds each pair of limits inward, to the fewest decimal places that keep enough of the tolerance.
 
-    stet build    # writes the program to tmp/main
+It prints a report with both systems, the clearances of paired holes and shafts, and the stock that falls within the limits. It can also write the converted drawing for the shop.
+
+## Converting a drawing
+A drawing is a text file that lists the sizes. This is samples/bracket.txt:
+
+```
+// Pivot bracket
+units in
+max-loss 10%
+tolerance .XX ±.01
+tolerance fraction ±1/64
+
+width: 2.50
+thickness: 1/4
+slot: .375 +.004 -0
+bore: .5000/.5010, max-loss 2%
+pin: .4985 to .4995
+
+fit pin in bore
+```
+
+Run these two commands in the project's folder. The first builds the program as tmp/main, and the second converts the drawing and searches a stock list.
+
+    stet build
     tmp/main samples/bracket.txt --stock samples/stock.txt
 
 ```
@@ -27,30 +50,30 @@ bore       (none)
 pin        undersize dowel       .4990 ±.0002 in
 ```
 
-With no file, it reads standard input:
+Lost is the share of a size's tolerance that the rounding gave up, counting both ends together. Allowed is the most that it could have given up, which is the size's allowance.
+
+## Options
+    tmp/main [DRAWING] [--stock FILE]... [--max-loss PERCENT] [--redraw [--centered]]
+
+| Option | What it does |
+|-|-|
+| `--stock FILE` | It lists the items of this stock list that fall within each size's limits. It can be repeated. |
+| `--max-loss PERCENT` | It sets the allowance, as in `--max-loss 5%`, for every size that has none of its own. If it's repeated, the last counts. |
+| `--redraw` | It prints the converted drawing in place of the report. It can't go with `--stock`. |
+| `--centered` | It writes each redrawn size that has two limits as their middle, with `±`. It needs `--redraw`. |
+| `-h`, `--help` | It prints a summary of the options. |
+
+If you name no drawing, the command reads standard input:
 
     printf 'units mm\nbore: 20 +0.021 0\n' | tmp/main --max-loss 5%
 
 It exits with 1 for a mistake in a file, which includes bytes that aren't UTF-8, and names the file and the line. It exits with 2 for a wrong option or a file that can't be read, and with 3 if the output couldn't be written. A closed pipe ends it quietly with 141.
 
 ## Writing a drawing
-A drawing is UTF-8 text. It begins with `units in` or `units mm`, then has the rest of its title block, and then its sizes and fits. The last line of a drawing or a stock list needs no ending, so a file that was cut short may still read. This is samples/bracket.txt:
+A drawing is UTF-8 text, with an entry on each line. It begins with `units in` or `units mm`. The rest of its title block comes next, which is any `tolerance` and `max-loss` lines, and then its sizes and fits. A comment begins with `//`.
 
-```
-// Pivot bracket
-units in
-max-loss 10%
-tolerance .XX ±.01
-tolerance fraction ±1/64
-
-width: 2.50
-thickness: 1/4
-slot: .375 +.004 -0
-bore: .5000/.5010, max-loss 2%
-pin: .4985 to .4995
-
-fit pin in bore
-```
+### Sizes
+A size has a name, a colon and its figures.
 
 | A size can have | As in |
 |-|-|
@@ -61,26 +84,44 @@ fit pin in bore
 | one limit | `.03 MAX` or `.25 MIN` |
 | no limit, as a reference | `1.50 REF`, `(1.50)` or `(Ø1.50)` |
 
-- **A callout** may begin with a count and a space, and then `Ø` or `R`, and may end with `THRU`, `TYP` or both, as in `4X Ø.250 THRU, max-loss 2%`. These change no limits. They're in capitals, and a stock list takes only the `Ø`.
-- **A MAX, a MIN or a reference** has one figure and no tolerance, and a MAX can't be zero. A MAX is rounded down, but never to zero, a MIN up, and a reference to the nearest, with a tie going up. Its allowance and Lost are shares of one unit in its last written place, or of 1/64 inch for a fraction or a mixed number. So at 10%, `.03 MAX` may move .001 inch, and becomes `0.76 MAX`.
-- **A reference may round to zero,** since no part is made to it. At 10%, `1/1024 REF` becomes `0 REF`. Only a fraction below 1/64 inch can, and a small enough `max-loss` prevents it: at 5%, that one is `0.02 REF`.
-- **A limit after a slash** can't be a whole number, in a drawing or a stock list. `24.95/98` is refused, and so is `24.98/25`, which is written `24.98/25.00`, `25/24.98` or `24.98 to 25`. A deviation can, as in `20 +0.021/0`. A limit that begins with a point is read as it stands, so `24.95/.98` is 0.98 to 24.95, and isn't short for 24.98.
-- **A fraction isn't two limits.** In inches, `99/100` is 0.99, and the limits are written `99 to 100`. A limit after `to` is read as it stands, so `1 1/4 to 1/2` is 0.5 to 1.25, and isn't short for 1 1/2.
-- **A decimal** may have at most 12 places, even if the rest are zeros, and a fraction has to be exact in 12.
-- **A date or a part number** belongs in a comment. A drawing's size is refused if all that it has, apart from any `, max-loss`, is three whole numbers joined by hyphens with no spaces, as in `2027-01-07`. So `20-0-1` is written `20 0 -1`. Other forms aren't caught: `20 -0-1`, `20+0-1`, `2.000-.001-.003`, `Ø20-0-1` and `1-1/2` are sizes, and so are `date: 2027 - 01 - 07` and `revision: 1.2`.
-- **Implied tolerances** come from the `tolerance` lines, for `X`, `.X`, `.XX` and so on, and for `fraction`. If the drawing has none for `X` or for decimals, a decimal may vary by half of its last place, so 2.50 is ±0.005. Any other size without a tolerance is refused.
-- **A general tolerance** needs those lines too. A size whose name ends with the word `tolerance` or `tolerances` is refused, as `General Tolerance: .001` is, while `tolerance ring` is a size. Other wordings aren't caught: `general tol: .001` is a size, with its own row in the report, and sets no tolerance.
-- **A unit in a name** would be wrong in the drawing or in its redrawing. So a size is refused if its name has `(in)`, `(in.)`, `(inch)`, `(inches)`, `(mm)`, `(millimeters)` or `(millimetres)` anywhere in it, whichever unit the drawing has. Capitals and square brackets count too. Other wordings aren't caught: `10 mm socket`, `bore, mm`, `bore ( mm )` and `bore (dia. mm)` are sizes in the drawing's unit, and keep their names when they're redrawn. A stock item's name may have any unit, which changes nothing.
-- **`max-loss`** is how much of a tolerance the conversion may give up. A size's own figure comes first, then `--max-loss`, then the drawing's, and then 10%. If `--max-loss` is repeated, the last counts. Millimeters seldom have exact inches, so 0% may be refused in that direction. Such a size is named only if the rest of the drawing reads.
-- **`fit SHAFT in HOLE`** pairs two sizes from the lines above it. Neither can be a radius, a MAX, a MIN or a reference, and those have no row in the stock table.
-- **A comment** begins at an entry's first `//`, in either kind of file. If that has a digit directly before it, and a digit or a point directly after it, the line is refused, as `.5010//.5000` is. With a space or a unit beside the slashes, as in `.5010 //.5000`, it's a comment.
-- **`#` and `--` don't begin a comment.** In either kind of file, an entry is refused if it begins, after any spaces or tabs, with `--`, or with a `#` that has no digit directly after it. `#10 screw` and `#7 drill` are names. So `#10 mm socket: .394` is still read, even if you meant to comment out `10 mm socket`. Other markers aren't caught: `; pin: .490` and `* pin: .490` are sizes under those names.
-- **A page break,** or form feed, ends an entry and any comment before it, in either kind of file. What follows is a new entry. It adds nothing to the line numbers in messages.
-- **A stock list** has a line such as `ground rod: 12 +0 -0.011 mm` for each item, in either unit. A line with a second colon is refused, so other details go in a comment, as in `rod: .5 in // length: 36 in`. An item's size is what follows its only colon, so `rod .5 in, length: 36 in` is 36 inches. An item matches if all of its tolerance is within the drawn limits. The report notes one that's outside the narrower converted limits, or that lists no tolerance. Only sizes are compared, so a drill can match a pin. An empty list matches nothing.
-- **Several stock lists,** as in `--stock bar.txt --stock drills.txt`, are searched as if they were one, in the order given. An item that's listed twice is shown twice.
+A decimal may have at most 12 places, even if the rest are zeros, and a fraction has to be exact in 12.
+
+### Implied tolerances
+A figure with no tolerance beside it gets one from the `tolerance` lines, which are for `X`, `.X`, `.XX` and so on, and for `fraction`. If the drawing has none for `X` or for decimals, a decimal may vary by half of its last place, so 2.50 is ±0.005. Any other size that needs a tolerance and has none is refused.
+
+### The allowance
+`max-loss` is how much of a tolerance the conversion may give up. A size's own figure, which follows a comma, comes first. Then comes `--max-loss`, then the drawing's `max-loss` line, and then 10%.
+
+Millimeters seldom have exact inches, so 0% may be refused in that direction. Such a size is named only if the rest of the drawing reads.
+
+### Fits
+`fit SHAFT in HOLE` pairs two sizes from the lines above it, and the report gives their clearance. Neither can be a radius, a MAX, a MIN or a reference.
+
+### Callouts
+A size may begin with a count and a space, and then `Ø` or `R`. It may end with `THRU`, `TYP` or both, as in `4X Ø.250 THRU, max-loss 2%`. These marks are in capitals, and change no limits.
+
+### MAX, MIN and references
+Each of these has one figure and no tolerance, and a MAX can't be zero. A MAX is rounded down, but never to zero. A MIN is rounded up, and a reference to the nearest, with a tie going up.
+
+Its allowance and Lost are shares of one unit in its last written place, or of 1/64 inch for a fraction or a mixed number. So at 10%, `.03 MAX` may move .001 inch, and becomes `0.76 MAX`.
+
+A reference may round to zero, since no part is made to it. At 10%, `1/1024 REF` becomes `0 REF`. Only a fraction below 1/64 inch can, and a small enough `max-loss` prevents it: at 5%, that one is `0.02 REF`.
+
+## Stock lists
+A stock list has a line for each item, with a name, a colon, a size and its unit. The items can be in either unit, and their sizes may begin with `Ø`, but take no other part of a callout.
+
+```
+ground rod: 12 +0 -0.011 mm
+rod: .5 in // length: 36 in
+```
+
+- An item matches a size if all of its tolerance is within the drawn limits. The report notes one that's outside the narrower converted limits, or that lists no tolerance. Only sizes are compared, so a drill can match a pin. An empty list matches nothing.
+- A radius, a MAX, a MIN or a reference has no row in the stock table.
+- Several lists, as in `--stock bar.txt --stock drills.txt`, are searched as if they were one, in the order given. An item that's listed twice is shown twice.
+- A line with a second colon is refused, so other details go in a comment, as they do above. An item's size is what follows its only colon, so `rod .5 in, length: 36 in` is 36 inches.
 
 ## The converted drawing
-`--redraw` prints this in place of the report, and can't go with `--stock`:
+`--redraw` prints the drawing for the shop:
 
     tmp/main samples/bracket.txt --redraw
 
@@ -100,7 +141,7 @@ fit pin in bore
 - A size that needs more than 12 places is refused at its line, since no drawing can have that many.
 
 ### Centered tolerances
-`--centered` is for a shop that programs its machines to each nominal. It's a wrong option without `--redraw`.
+`--centered` is for a shop that programs its machines to each nominal.
 
     tmp/main samples/bracket.txt --redraw --centered
 
@@ -117,6 +158,26 @@ fit pin in bore
 - Every size that has two limits is written as the middle of its converted limits, and `±` with half of their difference. The drawn nominal plays no part, and the limits are the same as without `--centered`. All else is written as above.
 - Both figures have the converted limits' places, or one more if the middle needs it, as that of `12.700 to 12.725` does. Neither is rounded.
 - If that would be a 13th place, the size is refused at its line, although `--redraw` alone writes it. Any mistake that `--redraw` alone refuses is reported first, in the same words.
+
+## What could be misread
+The command refuses many lines that could mean two things, but it can't catch them all. This section says where each refusal stops.
+
+### Figures
+- A limit after a slash can't be a whole number, in a drawing or a stock list. `24.95/98` is refused, and so is `24.98/25`, which is written `24.98/25.00`, `25/24.98` or `24.98 to 25`. A deviation can be a whole number, as in `20 +0.021/0`.
+- A limit that begins with a point, or comes after `to`, is read as it stands. So `24.95/.98` is 0.98 to 24.95, and isn't short for 24.98. Likewise `1 1/4 to 1/2` is 0.5 to 1.25, and isn't short for 1 1/2.
+- A fraction isn't two limits. In inches, `99/100` is 0.99, and the limits are written `99 to 100`.
+- A date or a part number belongs in a comment. A drawing's size is refused if all that it has, apart from any `, max-loss`, is three whole numbers joined by hyphens with no spaces, as in `2027-01-07`. So `20-0-1` is written `20 0 -1`. Other forms aren't caught: `20 -0-1`, `20+0-1`, `2.000-.001-.003`, `Ø20-0-1` and `1-1/2` are sizes, and so are `date: 2027 - 01 - 07` and `revision: 1.2`.
+
+### Names
+- A general tolerance needs `tolerance` lines. A size whose name ends with the word `tolerance` or `tolerances` is refused, as `General Tolerance: .001` is, while `tolerance ring` is a size. Other wordings aren't caught: `general tol: .001` is a size, with its own row in the report, and sets no tolerance.
+- A unit in a name would be wrong in the drawing or in its redrawing. So a size is refused if its name has `(in)`, `(in.)`, `(inch)`, `(inches)`, `(mm)`, `(millimeters)` or `(millimetres)` anywhere in it, whichever unit the drawing has. Capitals and square brackets count too. Other wordings aren't caught: `10 mm socket`, `bore, mm`, `bore ( mm )` and `bore (dia. mm)` are sizes in the drawing's unit, and keep their names when they're redrawn. A stock item's name may have any unit, which changes nothing.
+
+### Comments and the ends of lines
+These hold for drawings and stock lists alike.
+- A comment begins at an entry's first `//`. If that has a digit directly before it, and a digit or a point directly after it, the line is refused, as `.5010//.5000` is. With a space or a unit beside the slashes, as in `.5010 //.5000`, it's a comment.
+- `#` and `--` don't begin a comment. An entry is refused if it begins, after any spaces or tabs, with `--`, or with a `#` that has no digit directly after it. `#10 screw` and `#7 drill` are names. So `#10 mm socket: .394` is still read, even if you meant to comment out `10 mm socket`. Other markers aren't caught: `; pin: .490` and `* pin: .490` are sizes under those names.
+- A page break, or form feed, ends an entry and any comment before it. What follows is a new entry. It adds nothing to the line numbers in messages.
+- The last line needs no ending, so a file that was cut short may still read.
 
 ## What's proved
 The proofs begin with the sizes, fits and stock as they were read, and end with the cells of the report's tables and the figures of the converted drawing. Most of reading, and the layout of what's printed, are only tested, as the next section says. The proofs take an inch to be 25.4 mm, and don't rely on the code's own constants.
@@ -152,9 +213,11 @@ The proofs begin with the sizes, fits and stock as they were read, and end with 
 - An implied tolerance is the title block's, or half of the figure's last place, as "Implied tolerances" says above. If neither applies, the size is refused. Telling whether a figure needs one and which `tolerance` line fits it, and reading those lines, are only tested.
 
 ## What's only tested
-- **Reading the notation:** lines, page breaks, comments, `#` and `--`, doubled slashes, telling a size from a keyword's line, units in names, dates, a stock line's colons, counts, symbols, closing words, MAX, MIN and references, which figure is the nominal, units, mixed numbers, shortened limits, deviations, percentages, and which of a fit's names is the shaft. So it's only tested that a well-written file is accepted, and that a mistake is found and named.
-- **The rest of the report:** its titles and headings, the As drawn, Lost and Allowed columns of the sizes, and laying the cells out as tables.
-- **The command:** its options, including collecting every `--stock`, reading the files that it names, its messages and its exit codes.
+- **Reading the notation** is only tested, apart from the parts above. That takes in lines, page breaks, comments, `#` and `--`, doubled slashes, telling a size from a keyword's line, units in names, dates, a stock line's colons, counts, symbols, closing words, MAX, MIN and references, which figure is the nominal, units, mixed numbers, shortened limits, deviations, percentages, and which of a fit's names is the shaft. So it's only tested that a well-written file is accepted, and that a mistake is found and named.
+- **The rest of the report** is only tested: its titles and headings, the As drawn, Lost and Allowed columns of the sizes, and laying the cells out as tables.
+- **The command** is only tested too: its options, including collecting every `--stock`, reading the files that it names, its messages and its exit codes.
+
+`stet prove` proves the claims, and `stet test --scripts` runs the tests and the two scripts in test/.
 
 test/reference.py checks the reports of 42 random drawings of up to 5,000 sizes against Python's exact fractions, so the scripts need python3. The drawings have five kinds of title block, with and without `max-loss` and `--max-loss`, and up to four stock lists. It also checks two drawings of 5,000 callouts: their reports, their redrawings with and without `--centered`, and what's read back from those. test/run.sh converts one of 200,000 sizes, redraws it both ways and reads those back.
 
