@@ -1,14 +1,10 @@
 import sim
+import ./helpers { refusal }
 
 fn limits_of(drawing: Drawing, name: Str) -> Text {
   some(:limits(limits)) = drawing.dimensions.get(name)?.extent else return "no limits"
   low = drawing.unit.figure(limits.low, 6).without_trailing_zeros()
   "{low} to {drawing.unit.figure(limits.high, 6).without_trailing_zeros()}"
-}
-
-fn refusal(file: Str) -> Text {
-  _ = parse(file) catch mistake { return "{mistake.line}: {mistake.message}" }
-  "accepted"
 }
 
 test "sizes keep their names and their order" {
@@ -36,25 +32,26 @@ test "the drawing and each size can say how much may be lost" {
 }
 
 test "mistakes in the title block" {
-  expect refusal("// nothing\n") == "1: the drawing is empty"
-  expect refusal("units in") == "1: the drawing has no sizes"
-  expect refusal(each("a: 1 ±.1", "units cm"))
+  expect refusal(parse, "// nothing\n") == "1: the drawing is empty"
+  expect refusal(parse, "units in") == "1: the drawing has no sizes"
+  expect refusal(parse, each("a: 1 ±.1", "units cm"))
     == "1: a drawing begins with `units in` or `units mm`"
-  expect refusal("units in\nunits mm") == "2: a drawing has only one `units` line"
-  expect refusal("units in\nmax-loss 1%\nmax-loss 2%")
+  expect refusal(parse, "units in\nunits mm") == "2: a drawing has only one `units` line"
+  expect refusal(parse, "units in\nmax-loss 1%\nmax-loss 2%")
     == "3: the drawing already has a `max-loss` line"
-  expect refusal("units in\na: 1 ±.1\nmax-loss 2%") == "3: this line has to come before the sizes"
-  expect refusal("units in\nmax-loss: 2.5")
+  expect refusal(parse, "units in\na: 1 ±.1\nmax-loss 2%")
+    == "3: this line has to come before the sizes"
+  expect refusal(parse, "units in\nmax-loss: 2.5")
     == "2: `max-loss` can't name a size, so write that line as in `max-loss 5%`"
 }
 
 test "mistakes in a size" {
-  expect refusal("units in\n\nwidth 2.50") == "3: expected a size, as in `width: 2.50 ±.01`"
-  expect refusal("units in\n: 2.50") == "2: a size needs a name before its colon"
-  expect refusal("units in\na: 1 ±.1\na: 2 ±.1") == "3: `a` is already on line 2"
-  expect refusal("units in\na: 1 ±0") == "2: `a` has a tolerance of zero"
-  expect refusal("units in\na: 1 ±2") == "2: the lower limit is below zero"
-  expect refusal("units mm\na: 2,5 ±0,1")
+  expect refusal(parse, "units in\n\nwidth 2.50") == "3: expected a size, as in `width: 2.50 ±.01`"
+  expect refusal(parse, "units in\n: 2.50") == "2: a size needs a name before its colon"
+  expect refusal(parse, "units in\na: 1 ±.1\na: 2 ±.1") == "3: `a` is already on line 2"
+  expect refusal(parse, "units in\na: 1 ±0") == "2: `a` has a tolerance of zero"
+  expect refusal(parse, "units in\na: 1 ±2") == "2: the lower limit is below zero"
+  expect refusal(parse, "units mm\na: 2,5 ±0,1")
     == "2: only `max-loss` can follow a comma, and decimals take a point"
 }
 
@@ -86,9 +83,9 @@ test "without tolerances for decimals, a figure may vary by half of its last pla
 
 test "no other tolerance is guessed" {
   needs = "`a` needs a tolerance beside it, or a line"
-  expect refusal("units in\na: 2") == "2: {needs} `tolerance X ±...`"
-  expect refusal("units in\na: 1/2") == "2: {needs} `tolerance fraction ±...`"
-  expect refusal("units in\ntolerance .XX ±.001\na: 2.5") == "3: {needs} `tolerance .X ±...`"
+  expect refusal(parse, "units in\na: 2") == "2: {needs} `tolerance X ±...`"
+  expect refusal(parse, "units in\na: 1/2") == "2: {needs} `tolerance fraction ±...`"
+  expect refusal(parse, "units in\ntolerance .XX ±.001\na: 2.5") == "3: {needs} `tolerance .X ±...`"
 }
 
 test "a title block's line for one number of places leaves the others with no tolerance" {
@@ -99,30 +96,31 @@ test "a title block's line for one number of places leaves the others with no to
   if written == listed {
     expect limits_of(parse(file), "a") == "1.75 to 2.25"
   } else {
-    expect refusal(file)
+    expect refusal(parse, file)
       == "3: `a` needs a tolerance beside it, or a line `tolerance {forms[written]} ±...`"
   }
 }
 
 test "mistakes in the title block's tolerances" {
-  expect refusal("units in\ntolerance ±.01").starts_with("2: expected `tolerance .XX ±.01`")
-  expect refusal("units in\ntolerance .X {each(".1", "±.1 -0")}")
+  expect refusal(parse, "units in\ntolerance ±.01").starts_with("2: expected `tolerance .XX ±.01`")
+  expect refusal(parse, "units in\ntolerance .X {each(".1", "±.1 -0")}")
     .starts_with("2: expected a tolerance")
-  expect refusal("units in\ntolerance .X ±.1\ntolerance X.X ±.2")
+  expect refusal(parse, "units in\ntolerance .X ±.1\ntolerance X.X ±.2")
     == "3: `X.X` already has a tolerance"
-  expect refusal("units in\na: 1.0\ntolerance .X ±.1")
+  expect refusal(parse, "units in\na: 1.0\ntolerance .X ±.1")
     == "3: this line has to come before the sizes"
-  expect refusal("units in\ntolerance .X ±0\na: 1.0") == "3: `a` has a tolerance of zero"
+  expect refusal(parse, "units in\ntolerance .X ±0\na: 1.0") == "3: `a` has a tolerance of zero"
 }
 
 test "a fit pairs two sizes that are above it" {
   sizes = "units in\nmain bore: .5 ±.01\ndowel pin: .4 ±.01"
   expect parse("{sizes}\nfit dowel pin in main bore").pairs
     == [Pair { shaft: "dowel pin", hole: "main bore" }]
-  expect refusal("{sizes}\nfit pin in main bore") == "4: no size above this line is named `pin`"
-  expect refusal("{sizes}\nfit main bore in main bore")
+  expect refusal(parse, "{sizes}\nfit pin in main bore")
+    == "4: no size above this line is named `pin`"
+  expect refusal(parse, "{sizes}\nfit main bore in main bore")
     == "4: `main bore` can't be both the shaft and the hole"
-  expect refusal("{sizes}\nfit {each("", "dowel pin", "a in b in c")}")
+  expect refusal(parse, "{sizes}\nfit {each("", "dowel pin", "a in b in c")}")
     == "4: expected `fit SHAFT in HOLE`, with just one `in`"
 }
 
@@ -130,7 +128,7 @@ test "a fit can't name a radius, a MAX, a MIN or a reference" {
   odd = each("R.499", "R.498/.499", "Ø.499 MAX", ".499 MIN", ".499 REF", "(.499)")
   sizes = "units in\nbore: 2X Ø.500 THRU\npin: .498 TYP\nodd: {odd}"
   expect parse("{sizes}\nfit pin in bore").pairs == [Pair { shaft: "pin", hole: "bore" }]
-  expect refusal("{sizes}\nfit {each("odd in bore", "pin in odd")}")
+  expect refusal(parse, "{sizes}\nfit {each("odd in bore", "pin in odd")}")
     == "5: `odd` is a radius, MAX, MIN or reference, so it can't be in a fit"
 }
 
@@ -142,9 +140,9 @@ test "a MAX, a MIN or a reference takes no tolerance from the title block, and n
 }
 
 test "a line of the title block or a fit isn't taken for a size because it has a colon" {
-  expect refusal("units in\ntolerance .XX: .001\nwidth: 2.50")
+  expect refusal(parse, "units in\ntolerance .XX: .001\nwidth: 2.50")
     == "2: `tolerance .XX` can't name a size, so write that line as in `tolerance .XX ±.01`"
-  expect refusal("units in\npin: .499\nbore: .501\nfit pin in bore: .001 to .003")
+  expect refusal(parse, "units in\npin: .499\nbore: .501\nfit pin in bore: .001 to .003")
     == "4: `fit pin in bore` can't name a size, so write that line as in `fit pin in bore`"
 }
 
@@ -158,7 +156,7 @@ test "however a keyword's line is mistyped with a colon, it's refused and not lo
   )
   typed = each(start, start.upper_ascii(), start.replace(" ", "\t"))
   file = "units in\n{typed}: {each(".001", "0 to .001", "±.001", "5%")}\nwidth: 2.50"
-  expect refusal(file).starts_with("2: `{typed}` can't name a size")
+  expect refusal(parse, file).starts_with("2: `{typed}` can't name a size")
 }
 
 test "a name that's only like a keyword's line is a size" {
@@ -173,7 +171,7 @@ test "a name that ends with `tolerance` is refused, whatever comes before" (word
   name = "{start}{sim.one_of(["tolerance", "tolerances", "Tolerance", "TOLERANCES"])}"
   figure = sim.one_of([".001", "0 to .001", "±.001", "1/64"])
   file = "units {sim.one_of(["in", "mm"])}\n{name}{sim.one_of([":", " : "])}{figure}\nbore: 2.50"
-  expect refusal(file)
+  expect refusal(parse, file)
     == "2: `{name}` can't name a size, so write that line as in `tolerance .XX ±.01`"
 }
 
@@ -195,7 +193,7 @@ test "a name that's labeled with a unit is refused, wherever the label is" (
     typed = sim.one_of([spelling, spelling.upper_ascii(), spelling.replace("i", "I")])
     for label in ["({typed})", "[{typed}]"] {
       name = "{start}{label}{end}"
-      expect refusal("units {unit.symbol}\na: 1.0\n{name}: {size}")
+      expect refusal(parse, "units {unit.symbol}\na: 1.0\n{name}: {size}")
         == "3: `{name}` can't name a size, "
           + "so leave the unit out of the name, and write the figures in {unit.plural}"
     }
@@ -229,23 +227,23 @@ test "no line is cut short by doubling a slash between two figures" {
     "tolerance fraction ±1/64",
   )
   comment = each("", " // reamed")
-  expect refusal("units in\n{line}{comment}\nb: 1.0") == "accepted"
+  expect refusal(parse, "units in\n{line}{comment}\nb: 1.0") == "accepted"
   for at in line.bytes.find_all_bytes("/") {
-    expect refusal("units in\n{line[..at]}/{line[at..]}{comment}\nb: 1.0")
+    expect refusal(parse, "units in\n{line[..at]}/{line[at..]}{comment}\nb: 1.0")
       .starts_with("2: write one slash")
   }
 }
 
 test "a doubled slash is reported only if it's the first mistake" {
-  expect refusal("units in\na: 1 ±0\nb: .5//.4") == "2: `a` has a tolerance of zero"
-  expect refusal("units in\nb: .5//.4\na: 1 ±0").starts_with("2: write one slash")
+  expect refusal(parse, "units in\na: 1 ±0\nb: .5//.4") == "2: `a` has a tolerance of zero"
+  expect refusal(parse, "units in\nb: .5//.4\na: 1 ±0").starts_with("2: write one slash")
 }
 
 test "no date or part number with two hyphens is a size" (unit: Unit, numbers: (u32, u8, u16)) {
   padded = [Int(numbers.0), numbers.1, numbers.2].map(n => n.zero_pad(sim.one_of([1, 2, 4, 40])))
   start = sim.one_of(["", " ", "\t "])
   end = sim.one_of(["", " ", ", max-loss 5%", " ,max-loss 0%", " // issued"])
-  expect refusal("units {unit.symbol}\na: 1.0\nb:{start}{padded.join("-")}{end}")
+  expect refusal(parse, "units {unit.symbol}\na: 1.0\nb:{start}{padded.join("-")}{end}")
     .starts_with("3: put a date or a part number in a comment")
 }
 

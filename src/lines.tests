@@ -1,14 +1,4 @@
-table Ending          | text: Str   | lines_ended: Int {
-  line_feed           | "\n"        | 1
-  windows             | "\r\n"      | 1
-  carriage_return     | "\r"        | 1
-  vertical_tab        | "\u{b}"     | 1
-  next_line           | "\u{85}"    | 1
-  line_separator      | "\u{2028}"  | 1
-  paragraph_separator | "\u{2029}"  | 1
-  page_break          | "\u{c}"     | 0
-  page_break_in_crlf  | "\r\u{c}\n" | 2
-}
+import ./helpers { Ending }
 
 table Content | text: Str           | entry: Str {
   blank       | " "                 | ""

@@ -1,6 +1,7 @@
 // These tests run the real main on a simulated machine.
 import sim
 import server/scenarios { CommandResult, run_command, start_command, write_file }
+import ./helpers { Ending }
 
 const plate = "units in\nwidth: 2.50 ±.01\nslot: 3/8 +1/64 -0, max-loss 0%\n"
 
@@ -386,8 +387,6 @@ table AnyLine | text: Str {
   doubled     | "rod: .5//.4 in"
 }
 
-const endings: List<Text> = ["\n", "\r\n", "\r", "\u{b}", "\u{85}", "\u{2028}", "\u{2029}"]
-
 // Windows-1252's ± and ellipsis, UTF-16's mark, a character that's cut off, an overlong LF and a
 // surrogate.
 const bad_bytes: List<List<u8>> = [
@@ -403,8 +402,9 @@ test "the first line with bytes that aren't UTF-8 is named, before any other mis
   earlier: List<AnyLine>,
 ) with scenarios {
   with_tool(() => {
+    endings = Ending.all.filter(ending => ending.lines_ended == 1)
     var start: Text = sim.one_of(["", "\u{feff}"])
-    for line in earlier { start.add("{line.text}{sim.one_of(endings)}") }
+    for line in earlier { start.add("{line.text}{sim.one_of(endings).text}") }
     start.add(sim.one_of(["", "rod: .5 ", "rod: .5 in // ±"]))
     bad = sim.one_of(bad_bytes)
     end = if Sim.below(2) == 0 { bad } else { concat([bad, ".001\n", bad, "\n"]) }

@@ -1,14 +1,10 @@
 import sim
+import ./helpers { refusal }
 import ./length { Unit }
 
 fn names_within(size: Str, list: Str) -> List<Text> {
   :toleranced(limits, _) = notation.parse_size(size, :inch) else panic("the test gives a tolerance")
   within(parse(list), limits).map(item => item.name)
-}
-
-fn refusal(file: Str) -> Text {
-  _ = parse(file) catch mistake { return "{mistake.line}: {mistake.message}" }
-  "accepted"
 }
 
 test "a list can mix units, and stock that's right on a limit is within it" {
@@ -30,7 +26,8 @@ test "decimal places imply no tolerance for stock" {
 test "an item's name can have a figure or another unit in it, but no colon" {
   expect names_within(".500 to .502", "bin 4, 13 mm bar, turned: .501 in")
     == ["bin 4, 13 mm bar, turned"]
-  expect refusal("bin 4: 13 mm bar, turned: .501 in").starts_with("1: an item has just one colon")
+  expect refusal(parse, "bin 4: 13 mm bar, turned: .501 in")
+    .starts_with("1: an item has just one colon")
 }
 
 test "an item's name can be labeled with a unit, and its figures have their own" {
@@ -51,18 +48,18 @@ test "an item isn't taken for a date, since it has a unit" {
 test "an empty list matches nothing" { expect names_within("0 to 9", "").is_empty() }
 
 test "mistakes in a list" {
-  expect refusal("a: 1 in\nrod 12 mm").starts_with("2: expected an item")
-  expect refusal(": 12 mm") == "1: an item needs a name before its colon"
-  expect refusal("12 mm pin: 12") == "1: `12 mm pin` needs a unit, `in` or `mm`"
-  expect refusal("rod: 1 in ±0.1 mm") == "1: this figure isn't in the same unit as the rest"
-  expect refusal("rod: 1 min").starts_with("1: expected a size")
+  expect refusal(parse, "a: 1 in\nrod 12 mm").starts_with("2: expected an item")
+  expect refusal(parse, ": 12 mm") == "1: an item needs a name before its colon"
+  expect refusal(parse, "12 mm pin: 12") == "1: `12 mm pin` needs a unit, `in` or `mm`"
+  expect refusal(parse, "rod: 1 in ±0.1 mm") == "1: this figure isn't in the same unit as the rest"
+  expect refusal(parse, "rod: 1 min").starts_with("1: expected a size")
 }
 
 test "an item may have Ø, but no other part of a callout" {
   expect names_within(".500 to .502", "rod: {each("Ø", "⌀ ")}.5 in") == ["rod"]
-  expect refusal("rod: {each("4X .5 in", "R.5 in", ".5 in THRU", ".5 in TYP")}")
+  expect refusal(parse, "rod: {each("4X .5 in", "R.5 in", ".5 in THRU", ".5 in TYP")}")
     .starts_with("1: expected a size")
-  expect refusal("rod: {each(".5 in MAX", ".5 in MIN", ".5 in REF", "(.5 in)")}")
+  expect refusal(parse, "rod: {each(".5 in MAX", ".5 in MIN", ".5 in REF", "(.5 in)")}")
     .starts_with("1: expected a size")
 }
 
@@ -88,7 +85,8 @@ test "an item's other details are refused unless they're in a comment" (details:
   expect names_within(".499 to .501", "{item} // {fields.join(joint)}") == ["rod"]
 
   fields.insert(Sim.below(fields.size + 1), item)
-  expect refusal("flat: .25 in\n{fields.join(joint)}").starts_with("2: an item has just one colon")
+  expect refusal(parse, "flat: .25 in\n{fields.join(joint)}")
+    .starts_with("2: an item has just one colon")
 }
 
 test "a `//` begins a comment unless it's between two figures" {
@@ -97,8 +95,8 @@ test "a `//` begins a comment unless it's between two figures" {
   after = each("", "0", "9 in", ".5", ".", " 5", "/5", "-.1", "Ø5", "was 1//2")
   file = "bar: 2 in\n{before}//{after}"
   if before is "rod: 1 in ±0" | "rod: 1 in ±.9" and after is "0" | "9 in" | ".5" | "." {
-    expect refusal(file).starts_with("2: write one slash")
-    expect refusal("bar\n{file}").starts_with("1: expected an item")
+    expect refusal(parse, file).starts_with("2: write one slash")
+    expect refusal(parse, "bar\n{file}").starts_with("1: expected an item")
   } else {
     expect parse(file) == parse("bar: 2 in\n{before}")
   }
