@@ -1,6 +1,9 @@
 // What the tests of several modules share.
 import ./lines { Mistake }
 
+pub const sample_drawing: [u8] = embed "../samples/bracket.txt"
+pub const sample_stock: [u8] = embed "../samples/stock.txt"
+
 // The line and the message of the mistake that `parse` finds in a file.
 pub fn refusal<T>(parse: fn(Str) -> T fails Mistake, file: Str) -> Text {
   _ = parse(file) catch mistake { return "{mistake.line}: {mistake.message}" }

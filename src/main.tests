@@ -1,7 +1,7 @@
 // These tests run the real main on a simulated machine.
 import sim
 import server/scenarios { CommandResult, run_command, start_command, write_file }
-import ./helpers { Ending }
+import ./helpers { Ending, sample_drawing, sample_stock }
 
 const plate = "units in\nwidth: 2.50 ±.01\nslot: 3/8 +1/64 -0, max-loss 0%\n"
 
@@ -162,9 +162,6 @@ test "a reader that goes away ends the tool with 141" with scenarios {
   })
 }
 
-const sample_drawing: [u8] = embed "../samples/bracket.txt"
-const sample_stock: [u8] = embed "../samples/stock.txt"
-
 test "the samples give the report that's in the README" with scenarios {
   with_tool(() => {
     write_file("bracket", sample_drawing)
@@ -219,18 +216,6 @@ test "the sample is centered as in the README" with scenarios {
       fit pin in bore
       """)
   })
-}
-
-test "a drawing with any one byte changed is reported or refused, without a panic" {
-  var damaged = copy sample_drawing
-  damaged[each(0..sample_drawing.size)] = each('0', '9', '.', '/', '-', ':', ',', ' ', '\n')
-  source = damaged.utf8_lossy()
-  converted = sheet.convert(drawing.parse(source), none) catch mistake {
-    expect 1 <= mistake.line <= source.lines().size
-    return
-  }
-
-  expect report.text(converted, stock.parse(sample_stock.utf8_lossy())).starts_with("Sizes")
 }
 
 test "a general tolerance isn't taken for a size" with scenarios {
@@ -792,30 +777,6 @@ test "a page break adds nothing to a mistake's line number" with scenarios {
   })
 }
 
-// The report for a drawing and a stock list, or the first mistake without its line.
-fn outcome(source: Str, list: Str) -> Text {
-  report.text(sheet.convert(drawing.parse(source), none), stock.parse(list)) catch mistake {
-    mistake.message
-  }
-}
-
-test "a page break reads as a new line does, wherever it is in either kind of file" {
-  source = sample_drawing.utf8_lossy()
-  list = sample_stock.utf8_lossy()
-  (is_drawing, characters) = each((true, source.char_list()), (false, list.char_list()))
-  for at in 0..=characters.size {
-    start = characters[..at].map(character => "{character}").join("")
-    end = characters[at..].map(character => "{character}").join("").trim_prefix("\n")
-    paged = "{start}\u{c}{end}"
-    plain = "{start}\n{end}"
-    if is_drawing {
-      expect outcome(paged, list) == outcome(plain, list)
-    } else {
-      expect outcome(source, paged) == outcome(source, plain)
-    }
-  }
-}
-
 test "a size or an item that's commented out with # or -- isn't read" with scenarios {
   with_tool(() => {
     advice = "a comment begins with //, and a name can't begin with -- or with # and no digit"
@@ -825,44 +786,6 @@ test "a size or an item that's commented out with # or -- isn't read" with scena
     write_file("bar.txt", "#7 drill: .201 in\n-- rod: .5 in\n")
     expect run_command("part.txt --stock bar.txt") == refused(1, "bar.txt:2: {advice}")
   })
-}
-
-test "any entry that's commented out with # or -- is refused at its line" {
-  marker =
-    each("", " ", "\t ", "// sheet 1\u{c}") + each("#", "# ", "##", "#\t1", "--", "-- ", "--1")
-  advice = "a comment begins with //"
-  entries: List<Text> = [
-    "units in",
-    "max-loss 5%",
-    "tolerance .XX ±.01",
-    "pin: .49 in",
-    "bore: .50 in",
-    "fit pin in bore",
-  ]
-
-  for at, entry in entries {
-    for rest in [entry, "", "// 1", ".5 rod: .5 in", "a: .5//.4 in"] {
-      source = (entries[..at].list() + ["{marker}{rest}"] + entries[at + 1..].list()).join("\n")
-      expect drawing.parse(source) fails Mistake { line, message }
-        and line == at + 1
-        and message.starts_with(advice)
-      list = "rod: .5 in\n".repeat(at) + "{marker}{rest}\nbar: 1 in"
-      expect stock.parse(list) fails Mistake { line, message }
-        and line == at + 1
-        and message.starts_with(advice)
-    }
-  }
-}
-
-test "an entry that's commented out is reported only if it's the first mistake" {
-  expect drawing.parse("units in\na: 1 ±0\n# b: 1.0") fails Mistake { line: 2, .. }
-  expect stock.parse("rod\n-- bar: 1 in") fails Mistake { line: 1, .. }
-}
-
-test "a name that's only like a comment is read, in either kind of file" {
-  name = each("#{each(0..10)} screw", "-A- datum", "- - pin", "pin # 2", "pin -- old", "; pin")
-  expect drawing.parse("units in\n {name}: .500 // # --").dimensions.keys() == [name]
-  expect stock.parse("// # bars\n\t{name}: .5 in").map(item => item.name) == [name]
 }
 
 test "a date isn't taken for a size" with scenarios {
