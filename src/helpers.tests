@@ -21,3 +21,23 @@ pub table Ending      | text: Str   | lines_ended: Int {
   page_break          | "\u{c}"     | 0
   page_break_in_crlf  | "\r\u{c}\n" | 2
 }
+
+// A drawing with every kind of callout.
+pub const cover_plate = """
+  // Cover plate
+  units in
+  tolerance .XX ±.01
+  tolerance .XXX ±.005
+  tolerance fraction ±1/64
+  width: 2.50
+  plate: 3/8
+  holes: 4X Ø.250 THRU
+  corners: 4X R.25 TYP
+  fillet: R.03 MAX
+  wall: .255 MIN
+  overall: (3.27)
+  bore: Ø.5010/.5000 THRU, max-loss 2%
+  pin: Ø.4995 +0 -.001
+  fit pin in bore
+  slot: 2X .375 +.004 -0 THRU TYP
+  """
