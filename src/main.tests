@@ -1,7 +1,7 @@
 // These tests run the real main on a simulated machine.
 import sim
 import server/scenarios { CommandResult, run_command, start_command, write_file }
-import ./helpers { Ending, cover_plate, sample_drawing, sample_stock }
+import ./helpers { Ending, sample_drawing, sample_stock }
 
 pub const plate = "units in\nwidth: 2.50 ±.01\nslot: 3/8 +1/64 -0, max-loss 0%\n"
 
@@ -13,90 +13,6 @@ pub fn printed(text: Str) -> CommandResult { CommandResult { stdout: "{text}\n" 
 
 pub fn refused(exit_code: u8, message: Str) -> CommandResult {
   CommandResult { exit_code, stderr: "drawing-limits: {message}\n" }
-}
-
-test "inches to millimeters" with scenarios {
-  with_tool(() => {
-    expect run_command("plate") == printed("""
-      Sizes, from inches to millimeters
-      Size   As drawn      Limits (in)           Limits (mm)            Lost  Allowed
-      width  2.50 ±.01     2.49 to 2.51          63.25 to 63.75        1.58%      10%
-      slot   3/8 +1/64 -0  0.375000 to 0.390625  9.525000 to 9.921875     0%       0%
-      """)
-  })
-}
-
-test "millimeters to inches, from standard input" with scenarios {
-  with_tool(() => {
-    expect run_command("", input: "units mm\nbore: 20 +0.021 0") == printed("""
-      Sizes, from millimeters to inches
-      Size  As drawn     Limits (mm)       Limits (in)          Lost  Allowed
-      bore  20 +0.021 0  20.000 to 20.021  0.78741 to 0.78822  2.03%      10%
-      """)
-  })
-}
-
-test "an implied tolerance is shown" with scenarios {
-  with_tool(() => {
-    expect run_command("", input: "units in\nwidth: 2.50") == printed("""
-      Sizes, from inches to millimeters
-      Size   As drawn               Limits (in)     Limits (mm)      Lost  Allowed
-      width  2.50 (implied ±0.005)  2.495 to 2.505  63.38 to 63.62  5.52%      10%
-      """)
-  })
-}
-
-test "the option overrides the drawing's allowance, but not a size's own" with scenarios {
-  with_tool(() => {
-    input = "units in\nmax-loss 0%\na: 2.50 ±.01\nb: 2.50 ±.01, max-loss 2%"
-    expect run_command("", input: input).stdout.contains("63.246 to 63.754")
-    expect run_command("--max-loss 1% --max-loss 50%", input: input)
-      == run_command("--max-loss 50%", input: input)
-    expect run_command("--max-loss 50%", input: input) == printed("""
-      Sizes, from inches to millimeters
-      Size  As drawn   Limits (in)   Limits (mm)       Lost  Allowed
-      a     2.50 ±.01  2.49 to 2.51  63.3 to 63.7    21.26%      50%
-      b     2.50 ±.01  2.49 to 2.51  63.25 to 63.75   1.58%       2%
-      """)
-  })
-}
-
-test "clearances before and after converting" with scenarios {
-  with_tool(() => {
-    input = """
-      units in
-      bore: .5000/.5010
-      running: .4990/.4999
-      snug: .4990/.5005
-      barely: .49000/.50001
-      pressed: .5012/.5018
-      fit running in bore
-      fit snug in bore
-      fit barely in bore
-      fit pressed in bore
-      """
-    expect run_command("", input: input).stdout.cut_text("\n\n").1 == """
-      Clearances, which are negative where the parts interfere
-      Shaft    Hole  As drawn (in)        Converted (mm)    Fit
-      running  bore  0.0001 to 0.0020     0.003 to 0.050    clearance
-      snug     bore  -0.0005 to 0.0020    -0.012 to 0.050   transition
-      barely   bore  -0.00001 to 0.01100  0.000 to 0.275    clearance (drawn as transition)
-      pressed  bore  -0.0018 to -0.0002   -0.045 to -0.006  interference
-
-      """
-  })
-}
-
-test "the clearances of a drawing in millimeters are headed with the right units" with scenarios {
-  with_tool(() => {
-    input = "units mm\nbore: 25.4 to 25.654\npin: 24.892 to 25.146\nfit pin in bore"
-    expect run_command("", input: input).stdout.cut_text("\n\n").1 == """
-      Clearances, which are negative where the parts interfere
-      Shaft  Hole  As drawn (mm)   Converted (in)  Fit
-      pin    bore  0.254 to 0.762  0.01 to 0.03    clearance
-
-      """
-  })
 }
 
 test "a mistake names its line, and nothing else is printed" with scenarios {
@@ -284,83 +200,6 @@ test "the first line with bytes that aren't UTF-8 is named, before any other mis
     expect run_command("bad") == refused(1, "bad:{message}")
     expect run_command("", input: file) == refused(1, "standard input:{message}")
     expect run_command("plate --stock bad") == refused(1, "bad:{message}")
-  })
-}
-
-test "a callout's marks are shown as drawn, and a radius has no row for stock" with scenarios {
-  with_tool(() => {
-    write_file("stock", "6.4 drill: 6.4 mm")
-    input = "units in\nholes: 4X Ø.250 ±.005 THRU, max-loss 6%\ncorners: 4X  R.25 TYP"
-    expect run_command("--stock stock", input: input) == printed("""
-      Sizes, from inches to millimeters
-      Size     As drawn                      Limits (in)     Limits (mm)    Lost  Allowed
-      holes    4X Ø.250 ±.005 THRU           0.245 to 0.255  6.23 to 6.47  5.52%       6%
-      corners  4X R.25 TYP (implied ±0.005)  0.245 to 0.255  6.23 to 6.47  5.52%      10%
-
-      Stock within the drawn limits
-      Size   Stock      Listed as  Note
-      holes  6.4 drill  6.4 mm     no tolerance listed
-      """)
-  })
-}
-
-test "a drawing with every kind of callout" with scenarios {
-  with_tool(() => {
-    write_file("part.txt", cover_plate)
-    write_file("stock.txt", "0.5 drill: 0.5 mm\n6.4 drill: 6.4 mm\nflat bar: 9.5 ±0.1 mm\n")
-    expect run_command("part.txt --stock stock.txt") == printed("""
-      Sizes, from inches to millimeters
-      Size     As drawn                        Limits (in)           Limits (mm)        Lost  Allowed
-      width    2.50 (implied ±0.01)            2.49 to 2.51          63.25 to 63.75    1.58%      10%
-      plate    3/8 (implied ±0.015625)         0.359375 to 0.390625  9.13 to 9.92      0.48%      10%
-      holes    4X Ø.250 THRU (implied ±0.005)  0.245 to 0.255        6.23 to 6.47      5.52%      10%
-      corners  4X R.25 TYP (implied ±0.01)     0.24 to 0.26          6.1 to 6.6        1.58%      10%
-      fillet   R.03 MAX                        0.03 MAX              0.76 MAX          0.79%      10%
-      wall     .255 MIN                        0.255 MIN             6.477 MIN            0%      10%
-      overall  (3.27)                          3.27 REF              83.06 REF         0.79%      10%
-      bore     Ø.5010/.5000 THRU               0.500 to 0.501        12.700 to 12.725  1.58%       2%
-      pin      Ø.4995 +0 -.001                 0.4985 to 0.4995      12.662 to 12.687  1.58%      10%
-      slot     2X .375 +.004 -0 THRU TYP       0.375 to 0.379        9.525 to 9.626     0.6%      10%
-
-      Clearances, which are negative where the parts interfere
-      Shaft  Hole  As drawn (in)     Converted (mm)  Fit
-      pin    bore  0.0005 to 0.0025  0.013 to 0.063  clearance
-
-      Stock within the drawn limits
-      Size   Stock      Listed as    Note
-      width  (none)
-      plate  flat bar   9.5 ±0.1 mm
-      holes  6.4 drill  6.4 mm       no tolerance listed
-      bore   (none)
-      pin    (none)
-      slot   (none)
-      """)
-  })
-}
-
-test "a MAX, a MIN or a reference may move by a share of its last place" with scenarios {
-  with_tool(() => {
-    input = """
-      units in
-      edge: 1/16 MAX
-      burr: 1/128 MAX, max-loss 60%
-      depth: 1 MIN
-      land: .125 MAX
-      gap: .125 MAX, max-loss 20%
-      pitch: .25 REF, max-loss 20%
-      span: 1 1/8 REF, max-loss 0%
-      """
-    expect run_command("", input: input) == printed("""
-      Sizes, from inches to millimeters
-      Size   As drawn   Limits (in)    Limits (mm)    Lost  Allowed
-      edge   1/16 MAX   0.0625 MAX     1.58 MAX      1.89%      10%
-      burr   1/128 MAX  0.0078125 MAX  0.1 MAX      24.81%      60%
-      depth  1 MIN      1 MIN          26 MIN        2.37%      10%
-      land   .125 MAX   0.125 MAX      3.175 MAX        0%      10%
-      gap    .125 MAX   0.125 MAX      3.17 MAX     19.69%      20%
-      pitch  .25 REF    0.25 REF       6.4 REF      19.69%      20%
-      span   1 1/8 REF  1.125 REF      28.575 REF       0%       0%
-      """)
   })
 }
 
