@@ -1,6 +1,7 @@
 // Mistakes in a drawing's sizes, and the lines that could be misread.
 import server/scenarios { run_command, write_file }
 import ../main { plate, printed, refused, with_tool }
+import ../notation
 
 test "a mistake names its line, and nothing else is printed" with scenarios {
   with_tool(() => {
@@ -18,6 +19,15 @@ test "a size that can't be converted at 0% is named only if the rest reads" with
     input = "units mm\na: 10 ±0.1, max-loss 0%\n"
     expect run_command("", input: input).stderr.contains("standard input:2: ")
     expect run_command("", input: "{input}b: oops").stderr.contains("standard input:3: ")
+  })
+}
+
+test "a line that can't be read is named before an earlier size that can't be converted"
+    with scenarios {
+  with_tool(() => {
+    write_file("part.txt", "units mm\nwidth: 10 ±0.1, max-loss 0%\nbore: oops\n")
+    expect run_command("part.txt")
+      == refused(1, "part.txt:3: {notation.Problem.not_a_size.message}")
   })
 }
 
@@ -115,5 +125,13 @@ test "`tolerance ring` is a name, full limits take a slash, and `//` can follow 
       slot            24.98 to 25  24.98 to 25.00    0.98347 to 0.98425  0.94%      10%
       seat            20 +0.021/0  20.000 to 20.021  0.78741 to 0.78822  2.03%      10%
       """)
+  })
+}
+
+test "`in.` isn't a unit on the `units` line" with scenarios {
+  with_tool(() => {
+    write_file("part.txt", "// Plate\nunits in.\nbore: .500\n")
+    expect run_command("part.txt")
+      == refused(1, "part.txt:2: a drawing begins with `units in` or `units mm`")
   })
 }

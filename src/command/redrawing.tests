@@ -50,6 +50,23 @@ test "a metric drawing is redrawn in inches, under the option's allowance" with 
   })
 }
 
+test "a drawing from Windows is redrawn with its marks, and a tab after a shaft's `in`"
+    with scenarios {
+  with_tool(() => {
+    write_file(
+      "part.txt",
+      "\u{feff}units millimetres\r\ndowel 1/2 in: ⌀12.7 mm 0 -0.02\r\n"
+        + "bore: 2X ⌀12.7 +0.027/0 TYP THRU\r\nfit dowel 1/2 in\t in bore\r\n",
+    )
+    expect run_command("part.txt --redraw") == printed("""
+      units in
+      dowel 1/2 in: ⌀0.50000 0 -0.00078
+      bore: 2X ⌀0.500 +0.001 0 TYP THRU
+      fit dowel 1/2 in\t in bore
+      """)
+  })
+}
+
 test "a size with too many places is refused only when it's redrawn" with scenarios {
   with_tool(() => {
     write_file("part.txt", "units mm\nwidth: 40 ±0.2\ngauge: 10 ±0.000000000001\n")
@@ -171,6 +188,30 @@ test "a drawing that can't be centered is refused at its line" with scenarios {
     )
     write_file("part.txt", "units in\nbore: Ø.7500/.7508\ngauge: 0 to .000000000001\n")
     expect run_command("part.txt --redraw").exit_code == 0
+    expect run_command("part.txt --redraw --centered") == refused(
+      1,
+      "part.txt:3: `gauge` needs 13 decimal places in millimeters to be centered, "
+        + "and a drawing can have only 12",
+    )
+  })
+}
+
+test "a middle has one more place only where it needs one" with scenarios {
+  with_tool(() => {
+    write_file("part.txt", "units in\nbore: Ø.5000/.5010\nplate: 3/8 ±1/64\ngap: 0 to .04\n")
+    expect run_command("part.txt --redraw --centered") == printed("""
+      units mm
+      bore: Ø12.7125 ±0.0125
+      plate: 9.525 ±0.395
+      gap: 0.5 ±0.5
+      """)
+  })
+}
+
+test "a middle that needs a 13th place is refused, though the sizes above it are fine"
+    with scenarios {
+  with_tool(() => {
+    write_file("part.txt", "units in\nbore: .500\ngauge: 0 to .000000000001\n")
     expect run_command("part.txt --redraw --centered") == refused(
       1,
       "part.txt:3: `gauge` needs 13 decimal places in millimeters to be centered, "

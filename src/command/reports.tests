@@ -164,3 +164,54 @@ test "the clearances of a drawing in millimeters are headed with the right units
       """
   })
 }
+
+test "sizes of every kind of fit are reported, and matched with stock that has a diameter sign"
+    with scenarios {
+  with_tool(() => {
+    write_file(
+      "part.txt",
+      """
+        units inches
+        bore: .7500/.7508
+        bush: .7513/.7518
+        locator: .7497/.7503
+        plug: .74000/.75001
+        fit bush in bore
+        fit locator in bore
+        fit plug in bore
+        """,
+    )
+    write_file(
+      "stock.txt",
+      """
+        rod: ⌀3/4"
+        blank: Ø19.095 mm
+        gauge: .7504 to .7508 in
+        stub: .74 in
+        """,
+    )
+    expect run_command("part.txt --stock stock.txt") == printed("""
+      Sizes, from inches to millimeters
+      Size     As drawn       Limits (in)         Limits (mm)          Lost  Allowed
+      bore     .7500/.7508    0.7500 to 0.7508    19.05 to 19.07      1.58%      10%
+      bush     .7513/.7518    0.7513 to 0.7518    19.0831 to 19.0957  0.79%      10%
+      locator  .7497/.7503    0.7497 to 0.7503    19.043 to 19.057    8.14%      10%
+      plug     .74000/.75001  0.74000 to 0.75001  18.80 to 19.05      1.68%      10%
+
+      Clearances, which are negative where the parts interfere
+      Shaft    Hole  As drawn (in)        Converted (mm)      Fit
+      bush     bore  -0.0018 to -0.0005   -0.0457 to -0.0131  interference
+      locator  bore  -0.0003 to 0.0011    -0.007 to 0.027     transition
+      plug     bore  -0.00001 to 0.01080  0.00 to 0.27        clearance (drawn as transition)
+
+      Stock within the drawn limits
+      Size     Stock  Listed as          Note
+      bore     rod    ⌀3/4"              no tolerance listed
+      bore     gauge  .7504 to .7508 in  outside the converted limits
+      bush     blank  Ø19.095 mm         no tolerance listed
+      locator  rod    ⌀3/4"              no tolerance listed
+      plug     rod    ⌀3/4"              no tolerance listed
+      plug     stub   .74 in             outside the converted limits; no tolerance listed
+      """)
+  })
+}

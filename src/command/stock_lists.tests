@@ -2,6 +2,7 @@
 import sim
 import server/scenarios { run_command, write_file }
 import ../main { printed, refused, with_tool }
+import ../notation
 
 test "stock is listed for each size, with any cautions" with scenarios {
   with_tool(() => {
@@ -116,5 +117,32 @@ test "the drawing is checked first, and then each stock list in order" with scen
       == refused(2, "\"x\": no such file or folder")
     expect run_command("--stock pins.txt --stock x", input: "units in")
       == refused(1, "standard input:1: the drawing has no sizes")
+  })
+}
+
+test "an empty stock list matches nothing" with scenarios {
+  with_tool(() => {
+    write_file("part.txt", "units in\ntolerance fraction ±1/64\nshim: 99/100\nstroke: 1 1/4 to 1/2")
+    write_file("empty.txt", "")
+    expect run_command("part.txt --stock empty.txt") == printed("""
+      Sizes, from inches to millimeters
+      Size    As drawn                    Limits (in)           Limits (mm)      Lost  Allowed
+      shim    99/100 (implied ±0.015625)  0.974375 to 1.005625  24.75 to 25.54  0.48%      10%
+      stroke  1 1/4 to 1/2                0.50 to 1.25          13 to 31        5.52%      10%
+
+      Stock within the drawn limits
+      Size    Stock   Listed as  Note
+      shim    (none)
+      stroke  (none)
+      """)
+  })
+}
+
+test "a stock item may be a diameter, but not a radius" with scenarios {
+  with_tool(() => {
+    write_file("part.txt", "units in\nbore: .500\n")
+    write_file("bar.txt", "rod: Ø.5 in\nhalf round: R.25 in\n")
+    expect run_command("part.txt --stock bar.txt")
+      == refused(1, "bar.txt:2: {notation.Problem.not_a_size.message}")
   })
 }
