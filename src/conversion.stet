@@ -12,10 +12,10 @@ pub fn Limits.contains(self, inner: Limits) -> Bool { @low <= inner.low and inne
 pub type Loss = Int where 0 <= it < 10_000
 
 // Limits that can be written in `unit` with `places` places, with no rounding.
-pub data Figures { limits: Limits, unit: Unit, places: Places }
+pub data RoundedLimits { limits: Limits, unit: Unit, places: Places }
   where unit.can_write(limits.low, places) and unit.can_write(limits.high, places)
 
-pub fn Figures.text(self) -> Text { @unit.range(@limits.low, @limits.high, @places) }
+pub fn RoundedLimits.text(self) -> Text { @unit.range(@limits.low, @limits.high, @places) }
 
 // Whether these two figures would do in place of the drawn limits.
 spec fn is_acceptable(low: Int, high: Int, drawn: Limits, allowed: Loss) -> Bool {
@@ -33,17 +33,17 @@ spec fn has_acceptable(drawn: Limits, unit: Unit, places: Places, allowed: Loss)
 }
 
 // Whether no figures with fewer places would do.
-pub spec fn is_shortest(figures: Figures, drawn: Limits, allowed: Loss) -> Bool {
+pub spec fn is_shortest(rounded: RoundedLimits, drawn: Limits, allowed: Loss) -> Bool {
   every places: Places {
-    if has_acceptable(drawn, figures.unit, places, allowed) { figures.places <= places }
+    if has_acceptable(drawn, rounded.unit, places, allowed) { rounded.places <= places }
   }
 }
 
 // Whether no figure with as many places lies between these and the drawn limits.
-pub spec fn is_widest(figures: Figures, drawn: Limits) -> Bool {
+pub spec fn is_widest(rounded: RoundedLimits, drawn: Limits) -> Bool {
   every other: Length {
-    if is_exact(other, figures.unit, figures.places) and drawn.low <= other <= drawn.high {
-      figures.limits.low <= other <= figures.limits.high
+    if is_exact(other, rounded.unit, rounded.places) and drawn.low <= other <= drawn.high {
+      rounded.limits.low <= other <= rounded.limits.high
     }
   }
 }
@@ -81,19 +81,19 @@ pub fn share_lost(drawn: Limits, converted: Limits) -> Int {
 }
 
 // Returns the shortest figures in `unit` that give up no more tolerance than is allowed.
-pub fn convert(drawn: Limits, unit: Unit, allowed: Loss) -> Figures? {
-  claim if result is some(figures) {
-    figures.unit == unit and is_acceptable(figures.limits.low, figures.limits.high, drawn, allowed)
+pub fn convert(drawn: Limits, unit: Unit, allowed: Loss) -> RoundedLimits? {
+  claim if result is some(rounded) {
+    rounded.unit == unit and is_acceptable(rounded.limits.low, rounded.limits.high, drawn, allowed)
   }
 
   // No shorter figures would do, and it only gives up if none would.
   claim every places: Places {
     if has_acceptable(drawn, unit, places, allowed) {
-      result is some(figures) and figures.places <= places
+      result is some(rounded) and rounded.places <= places
     }
   }
 
-  claim if result is some(figures) { is_widest(figures, drawn) }
+  claim if result is some(rounded) { is_widest(rounded, drawn) }
 
   // If any loss is allowed, it converts every tolerance of 10^-12 mm or more.
   claim if allowed > 0 and drawn.high - drawn.low >= 10_000_000 { result is not none }
@@ -102,19 +102,19 @@ pub fn convert(drawn: Limits, unit: Unit, allowed: Loss) -> Figures? {
   claim if is_exact(drawn.low, unit, 18) and is_exact(drawn.high, unit, 18) { result is not none }
 
   // The shop can't make a part that the drawing rejects, and is always left some tolerance.
-  claim if result is some(figures) {
+  claim if result is some(rounded) {
     every part: Length {
-      if figures.limits.low <= part <= figures.limits.high { drawn.low <= part <= drawn.high }
+      if rounded.limits.low <= part <= rounded.limits.high { drawn.low <= part <= drawn.high }
     }
   }
 
-  claim if result is some(figures) and drawn.low < drawn.high {
-    figures.limits.low < figures.limits.high
+  claim if result is some(rounded) and drawn.low < drawn.high {
+    rounded.limits.low < rounded.limits.high
   }
 
   for places in 0..=max_places {
     limits = round_inward(drawn, unit.step(places)) else continue
-    if share_lost(drawn, limits) <= allowed { return Figures { limits, unit, places } }
+    if share_lost(drawn, limits) <= allowed { return RoundedLimits { limits, unit, places } }
   }
 
   none

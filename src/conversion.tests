@@ -3,9 +3,9 @@ fn between(low: Int, high: Int, unit: Unit, places: Places) -> Limits {
 }
 
 fn converted(drawn: Limits, unit: Unit, allowed: Loss) -> Text {
-  figures = convert(drawn, unit, allowed) else return "none"
-  low = unit.figure(figures.limits.low, figures.places)
-  "{low} to {unit.figure(figures.limits.high, figures.places)}"
+  rounded = convert(drawn, unit, allowed) else return "none"
+  low = unit.figure(rounded.limits.low, rounded.places)
+  "{low} to {unit.figure(rounded.limits.high, rounded.places)}"
 }
 
 test "allowing less loss takes more places" {

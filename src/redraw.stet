@@ -1,21 +1,21 @@
 // Writes a converted drawing, in the notation that drawings are read in.
-import ./conversion { Figures, Limits }
+import ./conversion { RoundedLimits, Limits }
 import ./drawing { Pair }
 import ./length { Length, Places, Unit, is_exact, reads_as, reads_as_range }
 import ./lines { Mistake }
 import ./notation { max_written_places }
-import ./sheet { Converted, Sheet }
+import ./sheet { ConvertedSize, Sheet }
 import ./single
 
-spec fn is_too_fine(size: Converted) -> Bool {
+spec fn is_too_fine(size: ConvertedSize) -> Bool {
   match size.change {
-    :narrowed(_, figures) => figures.places > 12
+    :narrowed(_, rounded) => rounded.places > 12
     :rounded(_, rounded) => rounded.places > 12
   }
 }
 
-spec fn has_too_fine_middle(size: Converted) -> Bool {
-  size.change is :narrowed(_, figures) and places_of_middle(figures) > 12
+spec fn has_too_fine_middle(size: ConvertedSize) -> Bool {
+  size.change is :narrowed(_, rounded) and places_of_middle(rounded) > 12
 }
 
 pub fn text(converted: Sheet, is_centered: Bool = false) -> Text {
@@ -41,8 +41,8 @@ pub fn text(converted: Sheet, is_centered: Bool = false) -> Text {
   // The middles come second, so that centering never changes which mistake is reported.
   if is_centered {
     for _, size in converted.sizes {
-      :narrowed(_, figures) = size.change else continue
-      places = centered_places(figures)
+      :narrowed(_, rounded) = size.change else continue
+      places = centered_places(rounded)
       if places > max_written_places { fail too_fine(size, places, "{unit.plural} to be centered") }
     }
   }
@@ -50,7 +50,7 @@ pub fn text(converted: Sheet, is_centered: Bool = false) -> Text {
   drawing_lines(converted, is_centered).join("")
 }
 
-fn too_fine(size: Converted, places: Int, written_in: Str) -> Mistake {
+fn too_fine(size: ConvertedSize, places: Int, written_in: Str) -> Mistake {
   Mistake {
     line: size.drawn.line,
     message: "`{size.drawn.name}` needs {places} decimal places in {written_in}, "
@@ -75,7 +75,7 @@ fn drawing_lines(converted: Sheet, is_centered: Bool) -> List<Text> {
   units + sizes + converted.fits.map(mating => fit_line(mating.pair))
 }
 
-fn size_line(size: Converted, is_centered: Bool) -> Text {
+fn size_line(size: ConvertedSize, is_centered: Bool) -> Text {
   claim result.starts_with(size.drawn.name + ": ") and result.contains(size_text(size, is_centered))
 
   "{size.drawn.name}: {size.drawn.marks.around(size_text(size, is_centered))}\n"
@@ -87,20 +87,20 @@ fn fit_line(pair: Pair) -> Text {
   "fit {pair.shaft}{gap} in {pair.hole}\n"
 }
 
-fn size_text(size: Converted, is_centered: Bool) -> Text {
+fn size_text(size: ConvertedSize, is_centered: Bool) -> Text {
   // Whoever reads it finds exactly the converted limits.
   claim match size.change {
     :rounded(drawn, rounded) => {
       single.reads_as_single(result, drawn.kind, rounded.length, rounded.unit, rounded.places)
     }
-    :narrowed(drawn, figures) => {
+    :narrowed(drawn, rounded) => {
       if is_centered {
-        reads_as_centered(result, figures)
+        reads_as_centered(result, rounded)
       } else if size.drawn.nominal is some(nominal) {
-        reads_as_toleranced(result, convert_nominal(nominal, drawn, figures), figures)
+        reads_as_toleranced(result, convert_nominal(nominal, drawn, rounded), rounded)
       } else {
         reads_as_range(
-          result, figures.limits.low, figures.limits.high, figures.unit, figures.places,
+          result, rounded.limits.low, rounded.limits.high, rounded.unit, rounded.places,
         )
       }
     }
@@ -108,19 +108,19 @@ fn size_text(size: Converted, is_centered: Bool) -> Text {
 
   match size.change {
     :rounded(drawn, rounded) => rounded.text(drawn.kind)
-    :narrowed(drawn, figures) => {
-      if is_centered { return centered(figures) }
-      nominal = size.drawn.nominal else return figures.text()
-      toleranced(convert_nominal(nominal, drawn, figures), figures)
+    :narrowed(drawn, rounded) => {
+      if is_centered { return centered(rounded) }
+      nominal = size.drawn.nominal else return rounded.text()
+      toleranced(convert_nominal(nominal, drawn, rounded), rounded)
     }
   }
 }
 
-fn convert_nominal(nominal: Length, drawn: Limits, figures: Figures) -> Length {
-  spec limits = figures.limits
-  spec step = figures.unit.step(figures.places)
+fn convert_nominal(nominal: Length, drawn: Limits, rounded: RoundedLimits) -> Length {
+  spec limits = rounded.limits
+  spec step = rounded.unit.step(rounded.places)
   spec was_good = drawn.low <= nominal <= drawn.high
-  claim is_exact(result, figures.unit, figures.places)
+  claim is_exact(result, rounded.unit, rounded.places)
 
   // It's the nearest figure, with a tie going up, unless that takes a good nominal out of limits.
   claim if was_good and nominal < limits.low {
@@ -134,14 +134,14 @@ fn convert_nominal(nominal: Length, drawn: Limits, figures: Figures) -> Length {
   // A shop that aims for the nominal still makes a good part, if it would have before.
   claim if was_good { limits.low <= result <= limits.high }
 
-  nearest = figures.unit.round_nearest(nominal, figures.places)
+  nearest = rounded.unit.round_nearest(nominal, rounded.places)
   if nominal < drawn.low or nominal > drawn.high { return nearest }
-  nearest.clamp(figures.limits.low, figures.limits.high)
+  nearest.clamp(rounded.limits.low, rounded.limits.high)
 }
 
 // Whether `text` is this nominal, with the tolerance that gives exactly these limits.
-spec fn reads_as_toleranced(text: [u8], nominal: Int, figures: Figures) -> Bool {
-  Figures { limits, unit, places } = figures
+spec fn reads_as_toleranced(text: [u8], nominal: Int, rounded: RoundedLimits) -> Bool {
+  RoundedLimits { limits, unit, places } = rounded
   above = limits.high - nominal
   below = limits.low - nominal
   if above == -below {
@@ -161,10 +161,10 @@ spec fn reads_as_toleranced(text: [u8], nominal: Int, figures: Figures) -> Bool 
   }
 }
 
-fn toleranced(nominal: Length, figures: Figures) -> Text {
-  claim reads_as_toleranced(result, nominal, figures)
+fn toleranced(nominal: Length, rounded: RoundedLimits) -> Text {
+  claim reads_as_toleranced(result, nominal, rounded)
 
-  Figures { limits, unit, places } = figures
+  RoundedLimits { limits, unit, places } = rounded
   figure = unit.figure(nominal, places)
   above = limits.high - nominal
   below = limits.low - nominal
@@ -188,15 +188,15 @@ fn deviation_text(deviation: i128, unit: Unit, places: Places) -> Text {
 
 // The places that the middle of these limits has: theirs, or one more if it falls between two
 // steps.
-spec fn places_of_middle(figures: Figures) -> Int {
-  Figures { limits, unit, places } = figures
+spec fn places_of_middle(rounded: RoundedLimits) -> Int {
+  RoundedLimits { limits, unit, places } = rounded
   if is_exact((limits.low + limits.high) / 2, unit, places) { places } else { places + 1 }
 }
 
 // Whether `text` is a figure, ± and a deviation, which give exactly these limits.
-spec fn reads_as_centered(text: [u8], figures: Figures) -> Bool {
-  Figures { limits, unit, .. } = figures
-  places = Places.of(places_of_middle(figures)) else return false
+spec fn reads_as_centered(text: [u8], rounded: RoundedLimits) -> Bool {
+  RoundedLimits { limits, unit, .. } = rounded
+  places = Places.of(places_of_middle(rounded)) else return false
   middle = (limits.low + limits.high) / 2
   deviation = limits.high - middle
   middle - deviation == limits.low and any at in 0..text.size - 3 {
@@ -206,17 +206,17 @@ spec fn reads_as_centered(text: [u8], figures: Figures) -> Bool {
   }
 }
 
-fn centered_places(figures: Figures) -> Int {
-  claim result == places_of_middle(figures)
+fn centered_places(rounded: RoundedLimits) -> Int {
+  claim result == places_of_middle(rounded)
 
-  Figures { limits, unit, places } = figures
+  RoundedLimits { limits, unit, places } = rounded
   if unit.can_write(limits.tolerance() / 2, places) { places } else { places + 1 }
 }
 
-fn centered(figures: Figures) -> Text {
-  require figures.places <= max_written_places
-  claim reads_as_centered(result, figures)
+fn centered(rounded: RoundedLimits) -> Text {
+  require rounded.places <= max_written_places
+  claim reads_as_centered(result, rounded)
 
-  middle = figures.limits.low + figures.limits.tolerance() / 2
-  toleranced(middle, Figures { ..figures, places: centered_places(figures) })
+  middle = rounded.limits.low + rounded.limits.tolerance() / 2
+  toleranced(middle, RoundedLimits { ..rounded, places: centered_places(rounded) })
 }

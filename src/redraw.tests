@@ -125,8 +125,8 @@ fn expect_reads_back(converted: Sheet, is_centered: Bool = false) {
     found = again.dimensions.get(name) else panic("they have the same names")
     expect found.marks == size.drawn.marks and found.implied_deviation is none
     match size.change {
-      :narrowed(_, figures) => {
-        expect found.extent == :limits(figures.limits)
+      :narrowed(_, rounded) => {
+        expect found.extent == :limits(rounded.limits)
         if is_centered { expect found.written.contains(" ±") }
       }
       :rounded(drawn, rounded) => {
@@ -138,9 +138,9 @@ fn expect_reads_back(converted: Sheet, is_centered: Bool = false) {
   }
 }
 
-fn is_odd_in_twelfth_place(size: Converted) -> Bool {
-  size.change is :narrowed(_, figures)
-    and figures.limits.tolerance() / figures.unit.step(12) % 2 == 1
+fn is_odd_in_twelfth_place(size: ConvertedSize) -> Bool {
+  size.change is :narrowed(_, rounded)
+    and rounded.limits.tolerance() / rounded.unit.step(12) % 2 == 1
 }
 
 type WrittenPlaces = Int where 0 <= it <= max_written_places

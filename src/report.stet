@@ -4,7 +4,7 @@ import ./conversion { Limits }
 import ./drawing { Dimension }
 import ./fit { Kind }
 import ./length { Places, Unit, reads_as_range }
-import ./sheet { Converted, Fit, Sheet }
+import ./sheet { ConvertedSize, Fit, Sheet }
 import ./single { reads_as_single }
 import ./stock { Item }
 
@@ -46,16 +46,16 @@ spec fn shows_span(cell: [u8], low: Int, high: Int, unit: Unit) -> Bool {
   any places: Places { reads_as_range(cell, low, high, unit, places) }
 }
 
-spec fn shows_size(row: [Text], size: Converted, drawn_in: Unit) -> Bool {
+spec fn shows_size(row: [Text], size: ConvertedSize, drawn_in: Unit) -> Bool {
   row.size == 6 and row[0] == size.drawn.name and match size.change {
-    :narrowed(drawn, figures) => {
+    :narrowed(drawn, rounded) => {
       shows_span(row[2], drawn.low, drawn.high, drawn_in)
         and reads_as_range(
           row[3],
-          figures.limits.low,
-          figures.limits.high,
-          figures.unit,
-          figures.places,
+          rounded.limits.low,
+          rounded.limits.high,
+          rounded.unit,
+          rounded.places,
         )
     }
     :rounded(drawn, rounded) => {
@@ -76,15 +76,15 @@ fn size_rows(converted: Sheet) -> List<List<Text>> {
   converted.sizes.map((_, size) => size_row(size, converted.drawn_in))
 }
 
-fn size_row(size: Converted, from: Unit) -> List<Text> {
+fn size_row(size: ConvertedSize, from: Unit) -> List<Text> {
   claim shows_size(result, size, from)
 
   (before, after, lost) = match size.change {
-    :narrowed(drawn, figures) => {
+    :narrowed(drawn, rounded) => {
       (
         from.span(drawn.low, drawn.high),
-        figures.text(),
-        conversion.share_lost(drawn, figures.limits),
+        rounded.text(),
+        conversion.share_lost(drawn, rounded.limits),
       )
     }
     :rounded(drawn, rounded) => {
@@ -194,18 +194,18 @@ spec fn lists_stock(
   }
 }
 
-fn stock_rows(size: Converted, items: [Item]) -> List<List<Text>> {
-  claim if size.change is :narrowed(drawn, figures) and size.drawn.marks.symbol != :radius {
-    lists_stock(result, items, size.drawn.name, drawn, figures.limits)
+fn stock_rows(size: ConvertedSize, items: [Item]) -> List<List<Text>> {
+  claim if size.change is :narrowed(drawn, rounded) and size.drawn.marks.symbol != :radius {
+    lists_stock(result, items, size.drawn.name, drawn, rounded.limits)
   } else {
     result.is_empty()
   }
 
   if not size.drawn.can_mate() { return [] }
-  :narrowed(drawn, figures) = size.change else panic("a size that can mate has two limits")
+  :narrowed(drawn, rounded) = size.change else panic("a size that can mate has two limits")
   matches = stock.within(items, drawn)
   if matches.is_empty() { return [[size.drawn.name, "(none)"]] }
-  matches.map(item => [size.drawn.name, item.name, item.written, cautions(item, figures.limits)])
+  matches.map(item => [size.drawn.name, item.name, item.written, cautions(item, rounded.limits)])
 }
 
 fn cautions(item: Item, converted: Limits) -> Text {

@@ -1,17 +1,17 @@
 // A drawing with each of its sizes converted to the other system.
-import ./conversion { Figures, Limits, Loss, is_shortest, is_widest }
+import ./conversion { RoundedLimits, Limits, Loss, is_shortest, is_widest }
 import ./drawing { Dimension, Drawing, Extent, Pair }
 import ./fit { Clearance }
 import ./length { Places, Unit, is_exact }
 import ./lines { Mistake }
-import ./single { Rounded, Single }
+import ./single { RoundedFigure, Single }
 
 const usual_loss: Loss = 1000  // 10%
 
 // What was drawn, and what it became.
-pub type Change = narrowed(Limits, Figures) | rounded(Single, Rounded)
+pub type Change = narrowed(Limits, RoundedLimits) | rounded(Single, RoundedFigure)
 
-pub type Converted {
+pub type ConvertedSize {
   pub readonly drawn: Dimension,
   pub readonly allowed: Loss,
   pub readonly change: Change,
@@ -22,19 +22,19 @@ pub type Converted {
   }
 
   // A report can only be given converted limits that lie inside the drawn ones.
-  claim if @change is :narrowed(limits, figures) {
-    limits.low <= figures.limits.low and figures.limits.high <= limits.high
+  claim if @change is :narrowed(limits, rounded) {
+    limits.low <= rounded.limits.low and rounded.limits.high <= limits.high
   }
 
   // And they keep as much of the tolerance as the report says that they must.
-  claim if @change is :narrowed(limits, figures) {
-    (figures.limits.high - figures.limits.low) * 10_000
+  claim if @change is :narrowed(limits, rounded) {
+    (rounded.limits.high - rounded.limits.low) * 10_000
       >= (limits.high - limits.low) * (10_000 - @allowed)
   }
 
   // They have no more places than that takes, and give up no more than those places force them to.
-  claim if @change is :narrowed(limits, figures) { is_shortest(figures, limits, @allowed) }
-  claim if @change is :narrowed(limits, figures) { is_widest(figures, limits) }
+  claim if @change is :narrowed(limits, rounded) { is_shortest(rounded, limits, @allowed) }
+  claim if @change is :narrowed(limits, rounded) { is_widest(rounded, limits) }
 
   // The same goes for a MAX or a MIN, and a reference is the nearest figure.
   claim if @change is :rounded(size, rounded) {
@@ -43,16 +43,16 @@ pub type Converted {
       and single.is_rounded_rightly(rounded, size)
   }
 
-spec fn Converted.unit(self) -> Unit {
+spec fn ConvertedSize.unit(self) -> Unit {
   match @change {
-    :narrowed(_, figures) => figures.unit
+    :narrowed(_, rounded) => rounded.unit
     :rounded(_, rounded) => rounded.unit
   }
 }
 
-pub fn Converted.places(self) -> Places {
+pub fn ConvertedSize.places(self) -> Places {
   match @change {
-    :narrowed(_, figures) => figures.places
+    :narrowed(_, rounded) => rounded.places
     :rounded(_, rounded) => rounded.places
   }
 }
@@ -68,7 +68,7 @@ pub type Fit {
   // Nor does it leave just one clearance, which could make a press fit one whose parts only touch.
   claim if @drawn.least < @drawn.most { @converted.least < @converted.most }
 
-pub data Sheet { drawn_in: Unit, sizes: Map<Text, Converted>, fits: List<Fit> }
+pub data Sheet { drawn_in: Unit, sizes: Map<Text, ConvertedSize>, fits: List<Fit> }
 
 spec fn allowance(dimension: Dimension, source: Drawing, requested: Loss?) -> Int {
   dimension.max_loss else requested else source.max_loss else 1000
@@ -87,14 +87,14 @@ spec fn has_exact_inches(extent: Extent) -> Bool {
   }
 }
 
-spec fn is_worked_out(mating: Fit, hole: Converted, shaft: Converted) -> Bool {
+spec fn is_worked_out(mating: Fit, hole: ConvertedSize, shaft: ConvertedSize) -> Bool {
   hole.change is :narrowed(drawn_hole, new_hole)
     and shaft.change is :narrowed(drawn_shaft, new_shaft)
     and mating.drawn == fit.clearance(drawn_hole, drawn_shaft)
     and mating.converted == fit.clearance(new_hole.limits, new_shaft.limits)
 }
 
-spec fn keeps_its_fit(hole: Converted, shaft: Converted) -> Bool {
+spec fn keeps_its_fit(hole: ConvertedSize, shaft: ConvertedSize) -> Bool {
   :narrowed(drawn_hole, new_hole) = hole.change else return false
   :narrowed(drawn_shaft, new_shaft) = shaft.change else return false
   drawn = fit.kind_of_parts(drawn_hole, drawn_shaft)
@@ -146,7 +146,7 @@ pub fn convert(source: Drawing, requested: Loss?) -> Sheet {
   }
 
   general = requested else source.max_loss else usual_loss
-  var sizes = Map<Text, Converted>()
+  var sizes = Map<Text, ConvertedSize>()
   for name, dimension in source.dimensions {
     sizes[name] = convert_size(dimension, source.unit.other(), dimension.max_loss else general)
   }
@@ -160,7 +160,7 @@ pub fn convert(source: Drawing, requested: Loss?) -> Sheet {
   Sheet { drawn_in: source.unit, sizes, fits }
 }
 
-fn convert_size(drawn: Dimension, unit: Unit, allowed: Loss) -> Converted {
+fn convert_size(drawn: Dimension, unit: Unit, allowed: Loss) -> ConvertedSize {
   proved require drawing.can_be_drawn(drawn.extent, unit.other())
   claim fails == (unit == :inch and allowed == 0 and not has_exact_inches(drawn.extent))
 
@@ -170,7 +170,7 @@ fn convert_size(drawn: Dimension, unit: Unit, allowed: Loss) -> Converted {
     message: "`{drawn.name}` has no exact figures in {unit.plural}, so its max-loss can't be 0%",
   }
 
-  Converted { drawn, allowed, change }
+  ConvertedSize { drawn, allowed, change }
 }
 
 fn convert_extent(extent: Extent, unit: Unit, allowed: Loss) -> Change? {
@@ -180,7 +180,7 @@ fn convert_extent(extent: Extent, unit: Unit, allowed: Loss) -> Change? {
   }
 }
 
-fn mate(hole: Converted, shaft: Converted) -> Fit {
+fn mate(hole: ConvertedSize, shaft: ConvertedSize) -> Fit {
   proved require hole.drawn.can_mate() and shaft.drawn.can_mate()
   claim is_worked_out(result, hole, shaft)
 

@@ -12,7 +12,8 @@ pub table Kind | word: Str {
 pub data Single { kind: Kind, length: Length, last_place: Length } where last_place > 0
 
 // A length that can be written in `unit` with `places` places, with no more rounding.
-pub data Rounded { length: Length, unit: Unit, places: Places } where unit.can_write(length, places)
+pub data RoundedFigure { length: Length, unit: Unit, places: Places }
+  where unit.can_write(length, places)
 
 pub spec fn distance(one: Int, other: Int) -> Int {
   if one < other { other - one } else { one - other }
@@ -28,7 +29,7 @@ pub spec fn is_acceptable(figure: Int, drawn: Single, allowed: Loss) -> Bool {
 }
 
 // Whether no figure with fewer places would do.
-pub spec fn is_shortest(rounded: Rounded, drawn: Single, allowed: Loss) -> Bool {
+pub spec fn is_shortest(rounded: RoundedFigure, drawn: Single, allowed: Loss) -> Bool {
   every places: Places, other: Length {
     if is_exact(other, rounded.unit, places) and is_acceptable(other, drawn, allowed) {
       rounded.places <= places
@@ -37,7 +38,7 @@ pub spec fn is_shortest(rounded: Rounded, drawn: Single, allowed: Loss) -> Bool 
 }
 
 // Whether it's the drawn figure rounded the way that its kind asks, to the last place.
-pub spec fn is_rounded_rightly(rounded: Rounded, drawn: Single) -> Bool {
+pub spec fn is_rounded_rightly(rounded: RoundedFigure, drawn: Single) -> Bool {
   step = rounded.unit.step(rounded.places)
   moved = rounded.length - drawn.length
   match drawn.kind {
@@ -59,7 +60,7 @@ pub fn share_lost(drawn: Single, converted: Length) -> i128 {
 }
 
 // Returns the shortest figure in `unit` that moves no further than is allowed.
-pub fn convert(drawn: Single, unit: Unit, allowed: Loss) -> Rounded? {
+pub fn convert(drawn: Single, unit: Unit, allowed: Loss) -> RoundedFigure? {
   claim if result is some(rounded) {
     rounded.unit == unit
       and is_acceptable(rounded.length, drawn, allowed)
@@ -113,7 +114,7 @@ pub fn convert(drawn: Single, unit: Unit, allowed: Loss) -> Rounded? {
     }
 
     if drawn.kind == :maximum and length == 0 { continue }
-    if share_lost(drawn, length) <= allowed { return Rounded { length, unit, places } }
+    if share_lost(drawn, length) <= allowed { return RoundedFigure { length, unit, places } }
   }
 
   none
@@ -143,7 +144,7 @@ pub fn Single.text(self, unit: Unit) -> Text {
   "{unit.shortest(@length)} {@kind.word}"
 }
 
-pub fn Rounded.text(self, kind: Kind) -> Text {
+pub fn RoundedFigure.text(self, kind: Kind) -> Text {
   claim reads_as_single(result, kind, @length, @unit, @places)
 
   "{@unit.figure(@length, @places)} {kind.word}"
