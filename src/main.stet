@@ -111,17 +111,17 @@ fn run(options: Options) {
   claim if fails :mistake(_) | :read_failed(_) { io.with_stdout never called }
 
   source = read_text(options.drawing)
-  converted = sheet.convert(drawing.parse(source), options.max_loss?.loss) catch mistake {
+  converted_sheet = sheet.convert(drawing.parse(source), options.max_loss?.loss) catch mistake {
     fail located(mistake, options.drawing)
   }
 
   output = if options.is_redraw {
-    redraw.text(converted, options.is_centered) catch mistake {
+    redraw.text(converted_sheet, options.is_centered) catch mistake {
       fail located(mistake, options.drawing)
     }
   } else {
     stock_list = if options.stock.is_empty() { none } else { some(read_all_stock(options.stock)) }
-    report.text(converted, stock_list)
+    report.text(converted_sheet, stock_list)
   }
 
   io.with_stdout(print => print(output)) catch e {

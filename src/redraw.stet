@@ -18,36 +18,35 @@ spec fn has_too_fine_middle(size: ConvertedSize) -> Bool {
   size.change is :narrowed(_, rounded) and places_of_middle(rounded) > 12
 }
 
-pub fn text(converted: Sheet, is_centered: Bool = false) -> Text {
+pub fn text(sheet: Sheet, is_centered: Bool = false) -> Text {
   // It refuses only a size with more places than a drawing may have, and gives its line.
-  spec has_too_fine = any _, size in converted.sizes { is_too_fine(size) }
+  spec has_too_fine = any _, size in sheet.sizes { is_too_fine(size) }
   claim fails
-    == (has_too_fine
-      or is_centered and any _, size in converted.sizes { has_too_fine_middle(size) })
+    == (has_too_fine or is_centered and any _, size in sheet.sizes { has_too_fine_middle(size) })
   claim if fails Mistake { line, .. } {
-    any _, size in converted.sizes {
+    any _, size in sheet.sizes {
       size.drawn.line == line
         and if has_too_fine { is_too_fine(size) } else { has_too_fine_middle(size) }
     }
   }
 
-  claim if succeeds { result == drawing_lines(converted, is_centered).join("") }
+  claim if succeeds { result == drawing_lines(sheet, is_centered).join("") }
 
-  unit = converted.drawn_in.other()
-  for _, size in converted.sizes {
+  unit = sheet.drawn_in.other()
+  for _, size in sheet.sizes {
     if size.places() > max_written_places { fail too_fine(size, size.places(), unit.plural) }
   }
 
   // The middles come second, so that centering never changes which mistake is reported.
   if is_centered {
-    for _, size in converted.sizes {
+    for _, size in sheet.sizes {
       :narrowed(_, rounded) = size.change else continue
       places = centered_places(rounded)
       if places > max_written_places { fail too_fine(size, places, "{unit.plural} to be centered") }
     }
   }
 
-  drawing_lines(converted, is_centered).join("")
+  drawing_lines(sheet, is_centered).join("")
 }
 
 fn too_fine(size: ConvertedSize, places: Int, written_in: Str) -> Mistake {
@@ -58,21 +57,19 @@ fn too_fine(size: ConvertedSize, places: Int, written_in: Str) -> Mistake {
   }
 }
 
-fn drawing_lines(converted: Sheet, is_centered: Bool) -> List<Text> {
+fn drawing_lines(sheet: Sheet, is_centered: Bool) -> List<Text> {
   // It has the other unit, each size and then each fit, in the drawing's order, and nothing else.
-  claim result.size == 1 + converted.sizes.size + converted.fits.size
-  claim result[0] == if converted.drawn_in == :inch { "units mm\n" } else { "units in\n" }
-  claim every at, size in converted.sizes.values() {
-    result[1 + at] == size_line(size, is_centered)
+  claim result.size == 1 + sheet.sizes.size + sheet.fits.size
+  claim result[0] == if sheet.drawn_in == :inch { "units mm\n" } else { "units in\n" }
+  claim every at, size in sheet.sizes.values() { result[1 + at] == size_line(size, is_centered) }
+
+  claim every at, mating in sheet.fits {
+    result[1 + sheet.sizes.size + at] == fit_line(mating.pair)
   }
 
-  claim every at, mating in converted.fits {
-    result[1 + converted.sizes.size + at] == fit_line(mating.pair)
-  }
-
-  units: List<Text> = ["units {converted.drawn_in.other().symbol}\n"]
-  sizes = converted.sizes.map((_, size) => size_line(size, is_centered))
-  units + sizes + converted.fits.map(mating => fit_line(mating.pair))
+  units: List<Text> = ["units {sheet.drawn_in.other().symbol}\n"]
+  sizes = sheet.sizes.map((_, size) => size_line(size, is_centered))
+  units + sizes + sheet.fits.map(mating => fit_line(mating.pair))
 }
 
 fn size_line(size: ConvertedSize, is_centered: Bool) -> Text {

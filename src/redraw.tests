@@ -116,12 +116,12 @@ test "a shaft whose name ends with `in` is still the shaft when it's read back" 
 }
 
 // Redraws a drawing, and expects to find its converted limits, marks and fits when it's read back.
-fn expect_reads_back(converted: Sheet, is_centered: Bool = false) {
-  again = drawing.parse(text(converted, is_centered))
-  expect again.unit == converted.drawn_in.other()
-  expect again.pairs == converted.fits.map(mating => mating.pair)
-  expect again.dimensions.keys() == converted.sizes.keys()
-  for name, size in converted.sizes {
+fn expect_reads_back(sheet: Sheet, is_centered: Bool = false) {
+  again = drawing.parse(text(sheet, is_centered))
+  expect again.unit == sheet.drawn_in.other()
+  expect again.pairs == sheet.fits.map(mating => mating.pair)
+  expect again.dimensions.keys() == sheet.sizes.keys()
+  for name, size in sheet.sizes {
     found = again.dimensions.get(name) else panic("they have the same names")
     expect found.marks == size.drawn.marks and found.implied_deviation is none
     match size.change {
@@ -171,18 +171,19 @@ test "any size that's redrawn reads back as its converted limits" (
   for size in sizes {
     marked =
       sim.one_of(["", "2X ", "Ø", "10X ⌀", "R"]) + size + sim.one_of(["", " THRU", " TYP THRU"])
-    converted = sheet.convert(drawing.parse("units {unit.symbol}\na: {marked}"), max(allowed, 1))
-    if converted.sizes.any((_, one) => one.places() > 12) {
-      expect text(converted) fails Mistake { line: 2, .. }
-      expect text(converted, is_centered: true) fails Mistake { line: 2, .. }
+    converted_sheet =
+      sheet.convert(drawing.parse("units {unit.symbol}\na: {marked}"), max(allowed, 1))
+    if converted_sheet.sizes.any((_, one) => one.places() > 12) {
+      expect text(converted_sheet) fails Mistake { line: 2, .. }
+      expect text(converted_sheet, is_centered: true) fails Mistake { line: 2, .. }
       continue
     }
 
-    expect_reads_back(converted)
-    if converted.sizes.any((_, one) => is_odd_in_twelfth_place(one)) {
-      expect text(converted, is_centered: true) fails Mistake { line: 2, .. }
+    expect_reads_back(converted_sheet)
+    if converted_sheet.sizes.any((_, one) => is_odd_in_twelfth_place(one)) {
+      expect text(converted_sheet, is_centered: true) fails Mistake { line: 2, .. }
     } else {
-      expect_reads_back(converted, is_centered: true)
+      expect_reads_back(converted_sheet, is_centered: true)
     }
   }
 }
@@ -190,8 +191,8 @@ test "any size that's redrawn reads back as its converted limits" (
 test "the largest sizes read back" {
   (unit, most) = each(("in", 1_000_000_000), ("mm", 25_400_000_000))
   size = each("{most} +0 -1", "{most} -1 -2", "0 +{most} 0", "{most - 1} MIN", "({most})")
-  converted = sheet.convert(drawing.parse("units {unit}\na: {size}"), each(1, 9999))
-  expect_reads_back(converted, is_centered: each(false, true))
+  converted_sheet = sheet.convert(drawing.parse("units {unit}\na: {size}"), each(1, 9999))
+  expect_reads_back(converted_sheet, is_centered: each(false, true))
 }
 
 const odd_names: List<Text> = [

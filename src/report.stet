@@ -8,24 +8,24 @@ import ./sheet { ConvertedSize, Fit, Sheet }
 import ./single { reads_as_single }
 import ./stock { Item }
 
-pub fn text(converted: Sheet, stock_list: List<Item>?) -> Text {
+pub fn text(sheet: Sheet, stock_list: List<Item>?) -> Text {
   // No section that has something to say is left out.
-  claim result.starts_with(sizes_section(converted))
-  claim converted.fits.is_empty() or result.contains(fits_section(converted))
-  claim if stock_list is some(items) { result.ends_with(stock_section(converted, items)) }
+  claim result.starts_with(sizes_section(sheet))
+  claim sheet.fits.is_empty() or result.contains(fits_section(sheet))
+  claim if stock_list is some(items) { result.ends_with(stock_section(sheet, items)) }
 
-  var sections: List<Text> = [sizes_section(converted)]
-  if not converted.fits.is_empty() { sections.push(fits_section(converted)) }
-  if stock_list is some(items) { sections.push(stock_section(converted, items)) }
+  var sections: List<Text> = [sizes_section(sheet)]
+  if not sheet.fits.is_empty() { sections.push(fits_section(sheet)) }
+  if stock_list is some(items) { sections.push(stock_section(sheet, items)) }
   sections.join("\n")
 }
 
-fn sizes_section(converted: Sheet) -> Text {
+fn sizes_section(sheet: Sheet) -> Text {
   claim any unicode.format_table(rows, _) returned laid_out {
-    rows.size > 0 and rows[1..] == size_rows(converted) and result.ends_with(laid_out)
+    rows.size > 0 and rows[1..] == size_rows(sheet) and result.ends_with(laid_out)
   }
 
-  from = converted.drawn_in
+  from = sheet.drawn_in
   to = from.other()
   headings: List<Text> = [
     "Size",
@@ -36,7 +36,7 @@ fn sizes_section(converted: Sheet) -> Text {
     "Allowed",
   ]
 
-  lines = [headings] + size_rows(converted)
+  lines = [headings] + size_rows(sheet)
   "Sizes, from {from.plural} to {to.plural}\n"
     + unicode.format_table(lines, [:left, :left, :left, :left, :right, :right])
 }
@@ -67,13 +67,11 @@ spec fn shows_size(row: [Text], size: ConvertedSize, drawn_in: Unit) -> Bool {
   }
 }
 
-fn size_rows(converted: Sheet) -> List<List<Text>> {
-  claim result.size == converted.sizes.size
-  claim every at, size in converted.sizes.values() {
-    shows_size(result[at], size, converted.drawn_in)
-  }
+fn size_rows(sheet: Sheet) -> List<List<Text>> {
+  claim result.size == sheet.sizes.size
+  claim every at, size in sheet.sizes.values() { shows_size(result[at], size, sheet.drawn_in) }
 
-  converted.sizes.map((_, size) => size_row(size, converted.drawn_in))
+  sheet.sizes.map((_, size) => size_row(size, sheet.drawn_in))
 }
 
 fn size_row(size: ConvertedSize, from: Unit) -> List<Text> {
@@ -95,12 +93,12 @@ fn size_row(size: ConvertedSize, from: Unit) -> List<Text> {
   [size.drawn.name, as_drawn(size.drawn, from), before, after, percent(lost), percent(size.allowed)]
 }
 
-fn fits_section(converted: Sheet) -> Text {
+fn fits_section(sheet: Sheet) -> Text {
   claim any unicode.format_table(rows, _) returned laid_out {
-    rows.size > 0 and rows[1..] == fit_rows(converted) and result.ends_with(laid_out)
+    rows.size > 0 and rows[1..] == fit_rows(sheet) and result.ends_with(laid_out)
   }
 
-  from = converted.drawn_in
+  from = sheet.drawn_in
   to = from.other()
   headings: List<Text> = [
     "Shaft",
@@ -111,7 +109,7 @@ fn fits_section(converted: Sheet) -> Text {
   ]
 
   "Clearances, which are negative where the parts interfere\n"
-    + unicode.format_table([headings] + fit_rows(converted), [])
+    + unicode.format_table([headings] + fit_rows(sheet), [])
 }
 
 spec fn shows_fit(row: [Text], mating: Fit, drawn_in: Unit) -> Bool {
@@ -134,12 +132,12 @@ spec fn names_kind(cell: [u8], drawn: Kind, converted: Kind) -> Bool {
   }
 }
 
-fn fit_rows(converted: Sheet) -> List<List<Text>> {
-  claim result.size == converted.fits.size
-  claim every at, mating in converted.fits { shows_fit(result[at], mating, converted.drawn_in) }
+fn fit_rows(sheet: Sheet) -> List<List<Text>> {
+  claim result.size == sheet.fits.size
+  claim every at, mating in sheet.fits { shows_fit(result[at], mating, sheet.drawn_in) }
 
-  from = converted.drawn_in
-  converted.fits.map(mating => [
+  from = sheet.drawn_in
+  sheet.fits.map(mating => [
     mating.pair.shaft,
     mating.pair.hole,
     from.span(mating.drawn.least, mating.drawn.most),
@@ -155,16 +153,16 @@ fn kind_text(mating: Fit) -> Text {
   if before == after { after.name } else { "{after.name} (drawn as {before.name})" }
 }
 
-fn stock_section(converted: Sheet, items: [Item]) -> Text {
+fn stock_section(sheet: Sheet, items: [Item]) -> Text {
   claim any unicode.format_table(rows, _) returned laid_out {
     rows.size > 0
-      and rows[1..] == converted.sizes.values().flat_map(size => stock_rows(size, items))
+      and rows[1..] == sheet.sizes.values().flat_map(size => stock_rows(size, items))
       and result.ends_with(laid_out)
   }
 
   headings: List<Text> = ["Size", "Stock", "Listed as", "Note"]
   var matches = List<List<Text>>()
-  for _, size in converted.sizes { matches.append(stock_rows(size, items)) }
+  for _, size in sheet.sizes { matches.append(stock_rows(size, items)) }
   "Stock within the drawn limits\n" + unicode.format_table([headings] + matches, [])
 }
 

@@ -4,10 +4,10 @@ test "a drawing with any one byte changed is reported or refused, without a pani
   var damaged = copy sample_drawing
   damaged[each(0..sample_drawing.size)] = each('0', '9', '.', '/', '-', ':', ',', ' ', '\n')
   source = damaged.utf8_lossy()
-  converted = sheet.convert(drawing.parse(source), none) catch mistake {
+  converted_sheet = sheet.convert(drawing.parse(source), none) catch mistake {
     expect 1 <= mistake.line <= source.lines().size
     return
   }
 
-  expect text(converted, stock.parse(sample_stock.utf8_lossy())).starts_with("Sizes")
+  expect text(converted_sheet, stock.parse(sample_stock.utf8_lossy())).starts_with("Sizes")
 }
