@@ -13,7 +13,7 @@ pub type Loss = Int where 0 <= it < 10_000
 
 // Limits that can be written in `unit` with `places` places, with no rounding.
 pub data RoundedLimits { limits: Limits, unit: Unit, places: Places }
-  where unit.can_write(limits.low, places) and unit.can_write(limits.high, places)
+  where unit.states_exactly(limits.low, places) and unit.states_exactly(limits.high, places)
 
 pub fn RoundedLimits.text(self) -> Text { @unit.range(@limits.low, @limits.high, @places) }
 

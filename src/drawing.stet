@@ -1,5 +1,5 @@
 // Reads a drawing: its title block, and then its sizes and fits.
-part proofs/drawable
+part proofs/coarse_enough
 
 import unicode
 import ./callout { Marks }
@@ -7,7 +7,7 @@ import ./conversion { Limits, Loss }
 import ./implied { Tolerances }
 import ./length { Length, Unit, is_exact }
 import ./lines { Line, Mistake }
-import ./notation { Figure, Form, is_writable }
+import ./notation { Figure, Form, is_exact_in_12_places }
 import ./single { Single }
 
 pub type Extent = limits(Limits) | single(Single)
@@ -39,8 +39,8 @@ pub type Drawing {
   claim every name, dimension in @dimensions { dimension.name == name }
 
   // No size is too fine to convert.
-  claim every _, deviation in @tolerances.stated { is_writable(deviation, @unit) }
-  claim every _, dimension in @dimensions { can_be_drawn(dimension.extent, @unit) }
+  claim every _, deviation in @tolerances.stated { is_exact_in_12_places(deviation, @unit) }
+  claim every _, dimension in @dimensions { is_coarse_enough(dimension.extent, @unit) }
 
   // A fit is between two different sizes of this drawing, and neither is a radius or a single
   // figure.
@@ -52,19 +52,21 @@ pub type Drawing {
       and hole.can_mate()
   }
 
-pub spec fn can_be_drawn(extent: Extent, unit: Unit) -> Bool {
+// Whether the size is coarse enough to convert under any allowance above 0%.
+pub spec fn is_coarse_enough(extent: Extent, unit: Unit) -> Bool {
   match extent {
-    :limits(limits) => is_drawable(limits, unit)
+    :limits(limits) => leaves_room_to_round(limits, unit)
     :single(size) => {
-      is_writable(size.length, unit)
+      is_exact_in_12_places(size.length, unit)
         and size.last_place >= unit.step(12)
         and (size.kind != :maximum or size.length > 0)
     }
   }
 }
 
-// A written figure has at most 12 places, and half of its last place takes one more.
-pub spec fn is_drawable(limits: Limits, unit: Unit) -> Bool {
+// Whether the limits have at most 13 places, and differ by at least 1 in the 12th. A written figure
+// has at most 12 places, and half of its last place takes one more.
+pub spec fn leaves_room_to_round(limits: Limits, unit: Unit) -> Bool {
   opaque
   is_exact(limits.low, unit, 13)
     and is_exact(limits.high, unit, 13)
@@ -241,14 +243,14 @@ fn Drawing.add_dimension(edit self, line: Line, name: Str, text: Str) {
     :single(size) => :single(size)
     :ranged(:toleranced(given, given_nominal)) => {
       nominal = given_nominal
-      proof written_limits_are_drawable(given, @unit)
+      proof written_limits_leave_room(given, @unit)
       :limits(given)
     }
     :ranged(:alone(figure)) => {
       deviation = @implied_deviation(line, name, figure.form)
       implied_deviation = deviation
       nominal = figure.length
-      proof implied_limits_are_drawable(@tolerances, figure, deviation, @unit)
+      proof implied_limits_leave_room(@tolerances, figure, deviation, @unit)
       :limits(notation.plus_minus(figure.length, deviation))
     }
   }

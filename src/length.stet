@@ -47,7 +47,7 @@ pub fn Unit.step(self, places: Places) -> Length {
 }
 
 // Whether a figure with this many places can state the length with no rounding.
-pub fn Unit.can_write(self, length: i128, places: Places) -> Bool {
+pub fn Unit.states_exactly(self, length: i128, places: Places) -> Bool {
   claim result == is_exact(length, self, places)
 
   length % @step(places) == 0
@@ -107,7 +107,7 @@ spec fn reads_unsigned_as(text: [u8], length: Int, unit: Unit, places: Places) -
 
 // Writes a length, or a negative difference of two, with exactly this many places.
 pub fn Unit.figure(self, length: i128, places: Places) -> Text {
-  require @can_write(length, places)
+  require @states_exactly(length, places)
   claim reads_as(result, length, self, places)
 
   proof digits_read_back(self, length, places)
@@ -121,7 +121,7 @@ pub fn Unit.figure(self, length: i128, places: Places) -> Text {
 // The fewest places that state a length which came from figures in this unit.
 fn Unit.places_for(self, length: i128) -> Places {
   for places in 0..=max_places {
-    if @can_write(length, places) { return places }
+    if @states_exactly(length, places) { return places }
   }
 
   panic("the length came from figures in this unit")

@@ -19,7 +19,7 @@ test "a figure keeps its zeros and its sign" {
 }
 
 test "a millimeter can't be written in inches" {
-  expect not Unit.inch.can_write(Unit.millimeter.step(0), each(0..=max_places))
+  expect not Unit.inch.states_exactly(Unit.millimeter.step(0), each(0..=max_places))
 }
 
 test "a figure's digits count its steps" (unit: Unit, steps: u32, places: Places) {

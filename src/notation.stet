@@ -43,8 +43,7 @@ pub data Figure { length: Length, form: Form }
 // A figure by itself leaves its tolerance to the caller. Two limits have no nominal.
 pub type Written = alone(Figure) | toleranced(Limits, nominal: Length?)
 
-// Whether the length is exact in 12 places.
-pub spec fn is_writable(length: Int, unit: Unit) -> Bool {
+pub spec fn is_exact_in_12_places(length: Int, unit: Unit) -> Bool {
   match unit {
     :inch => length % 254_000_000 == 0
     :millimeter => length % 10_000_000 == 0
@@ -61,9 +60,10 @@ pub fn parse_figures(text: Str, unit: Unit) -> Written {
   claim if succeeds {
     match result {
       :alone(figure) => {
-        is_writable(figure.length, unit) and figure.form is :fraction | :decimal(0..=12)
+        is_exact_in_12_places(figure.length, unit) and figure.form is :fraction | :decimal(0..=12)
       }
-      :toleranced(limits, _) => is_writable(limits.low, unit) and is_writable(limits.high, unit)
+      :toleranced(limits, _) =>
+        is_exact_in_12_places(limits.low, unit) and is_exact_in_12_places(limits.high, unit)
     }
   }
 
@@ -78,7 +78,7 @@ pub fn parse_figures(text: Str, unit: Unit) -> Written {
 
 // Reads a title block's tolerance, such as ±.01.
 pub fn parse_plus_minus(text: Str, unit: Unit) -> Length {
-  claim if succeeds { is_writable(result, unit) }
+  claim if succeeds { is_exact_in_12_places(result, unit) }
 
   var input = scan.new(text)
   if not eat_plus_minus(edit input) { fail Problem.not_plus_minus }
@@ -89,9 +89,9 @@ pub fn parse_plus_minus(text: Str, unit: Unit) -> Length {
 
 // Reads what follows a size's first figure. That figure is its nominal, unless it's a limit.
 fn read_limits(edit input: Scanner, first: Figure, unit: Unit) -> (Limits, Length?) {
-  proved require is_writable(first.length, unit)
+  proved require is_exact_in_12_places(first.length, unit)
   claim if succeeds {
-    is_writable(result.0.low, unit) and is_writable(result.0.high, unit)
+    is_exact_in_12_places(result.0.low, unit) and is_exact_in_12_places(result.0.high, unit)
   }
 
   nominal = first.length
@@ -145,7 +145,7 @@ fn eat_plus_minus(edit input: Scanner) -> Bool {
 }
 
 fn read_deviation(edit input: Scanner, unit: Unit) -> i128 {
-  claim if succeeds { is_writable(result, unit) }
+  claim if succeeds { is_exact_in_12_places(result, unit) }
 
   if input.eat_token("+") { return read_figure(edit input, unit).length }
   if input.eat_token("-") or input.eat_token("−") { return -read_figure(edit input, unit).length }
@@ -159,7 +159,7 @@ fn read_deviation(edit input: Scanner, unit: Unit) -> i128 {
 // Reads a decimal, a fraction or a mixed number, and the unit's symbol if it follows.
 fn read_figure(edit input: Scanner, unit: Unit) -> Figure {
   claim if succeeds {
-    is_writable(result.length, unit) and result.form is :fraction | :decimal(0..=12)
+    is_exact_in_12_places(result.length, unit) and result.form is :fraction | :decimal(0..=12)
   }
 
   _ = input.skip_to_token()
@@ -210,7 +210,7 @@ fn read_digits(edit input: Scanner) -> Str {
 
 fn decimal(whole: Str, decimals: Str, unit: Unit) -> Figure {
   claim if succeeds {
-    is_writable(result.length, unit) and result.form is :decimal(0..=12)
+    is_exact_in_12_places(result.length, unit) and result.form is :decimal(0..=12)
   }
 
   // Nothing is rounded. That `i128.parse` refuses a longer number is only tested.
@@ -231,7 +231,7 @@ fn decimal(whole: Str, decimals: Str, unit: Unit) -> Figure {
 
 // Consumes nothing unless a fraction comes next.
 fn eat_fraction(edit input: Scanner, unit: Unit) -> Length? {
-  claim if succeeds and result is some(length) { is_writable(length, unit) }
+  claim if succeeds and result is some(length) { is_exact_in_12_places(length, unit) }
 
   var ahead = input
   above = ahead.eat_while(digits)
@@ -252,7 +252,7 @@ fn fraction_of_inch(numerator: Int, denominator: Int) -> Length {
   require 0 <= numerator < denominator
   claim fails == (numerator * 10.power(12) % denominator != 0)
   claim if succeeds {
-    result * denominator == numerator * ticks_in(:inch) and is_writable(result, :inch)
+    result * denominator == numerator * ticks_in(:inch) and is_exact_in_12_places(result, :inch)
   }
 
   scaled = i128(numerator) * 10.pow(max_written_places)

@@ -207,7 +207,7 @@ fn centered_places(rounded: RoundedLimits) -> Int {
   claim result == places_of_middle(rounded)
 
   RoundedLimits { limits, unit, places } = rounded
-  if unit.can_write(limits.tolerance() / 2, places) { places } else { places + 1 }
+  if unit.states_exactly(limits.tolerance() / 2, places) { places } else { places + 1 }
 }
 
 fn centered(rounded: RoundedLimits) -> Text {

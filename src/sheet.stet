@@ -161,7 +161,7 @@ pub fn convert(source: Drawing, requested: Loss?) -> Sheet {
 }
 
 fn convert_size(drawn: Dimension, unit: Unit, allowed: Loss) -> ConvertedSize {
-  proved require drawing.can_be_drawn(drawn.extent, unit.other())
+  proved require drawing.is_coarse_enough(drawn.extent, unit.other())
   claim fails == (unit == :inch and allowed == 0 and not has_exact_inches(drawn.extent))
 
   // Any loss above zero is enough for the finest size that a drawing can state.

@@ -13,7 +13,7 @@ pub data Single { kind: Kind, length: Length, last_place: Length } where last_pl
 
 // A length that can be written in `unit` with `places` places, with no more rounding.
 pub data RoundedFigure { length: Length, unit: Unit, places: Places }
-  where unit.can_write(length, places)
+  where unit.states_exactly(length, places)
 
 pub spec fn distance(one: Int, other: Int) -> Int {
   if one < other { other - one } else { one - other }

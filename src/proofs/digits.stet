@@ -6,7 +6,7 @@ spec fn signed(text: [u8], length: Int) -> [u8] {
 }
 
 proof fn digits_read_back(unit: Unit, length: i128, places: Places) {
-  require unit.can_write(length, places)
+  require unit.states_exactly(length, places)
 
   spec size = if length < 0 { -length } else { length }
   spec whole = signed_decimal(size / unit.step(0))

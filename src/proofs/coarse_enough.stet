@@ -1,0 +1,27 @@
+// Why a size that was read is never too fine to convert.
+part of drawing
+
+proof fn written_limits_leave_room(limits: Limits, unit: Unit) {
+  require is_exact_in_12_places(limits.low, unit), is_exact_in_12_places(limits.high, unit)
+  claim limits.low == limits.high or leaves_room_to_round(limits, unit)
+}
+
+proof fn implied_limits_leave_room(
+  tolerances: Tolerances,
+  figure: Figure,
+  deviation: Length,
+  unit: Unit,
+) {
+  require is_exact_in_12_places(figure.length, unit), figure.form is :fraction | :decimal(0..=12)
+  require every _, stated in tolerances.stated { is_exact_in_12_places(stated, unit) }
+  require tolerances.deviation(figure.form, unit) == deviation
+  claim every limits: Limits {
+    if deviation > 0
+        and limits.low == figure.length - deviation
+        and limits.high == figure.length + deviation {
+      leaves_room_to_round(limits, unit)
+    }
+  }
+
+  prove is_exact_in_12_places(2 * deviation, unit)
+}
