@@ -1,5 +1,5 @@
 // Chooses the figures that state a size's limits in another unit.
-import ./length { Length, Places, Unit, is_exact, max_places }
+import ./length { Length, Places, Unit, is_exact, max_places, twelfth_place }
 
 // The smallest and the largest that a part may be.
 pub data Limits { low: Length, high: Length } where low <= high
@@ -96,7 +96,9 @@ pub fn convert(drawn: Limits, unit: Unit, allowed: Loss) -> RoundedLimits? {
   claim if result is some(rounded) { is_widest(rounded, drawn) }
 
   // If any loss is allowed, it converts every tolerance of 10^-12 mm or more.
-  claim if allowed > 0 and drawn.high - drawn.low >= 10_000_000 { result is not none }
+  claim if allowed > 0 and drawn.high - drawn.low >= twelfth_place(:millimeter) {
+    result is not none
+  }
 
   // Even with no loss allowed, it converts limits that have exact figures.
   claim if is_exact(drawn.low, unit, 18) and is_exact(drawn.high, unit, 18) { result is not none }

@@ -1,7 +1,7 @@
 // Reads sizes as they're written on a drawing, such as 1 1/2 ±1/64 or .4988/.4995.
 import scan { Scanner }
 import ./conversion { Limits, Loss }
-import ./length { Length, Places, Unit, ticks_in }
+import ./length { Length, Places, Unit, ticks_in, twelfth_place }
 
 // This is fewer than a converted figure may have, so that there are always places to add.
 pub const max_written_places = 12
@@ -44,10 +44,7 @@ pub data Figure { length: Length, form: Form }
 pub type Written = alone(Figure) | toleranced(Limits, nominal: Length?)
 
 pub spec fn is_exact_in_12_places(length: Int, unit: Unit) -> Bool {
-  match unit {
-    :inch => length % 254_000_000 == 0
-    :millimeter => length % 10_000_000 == 0
-  }
+  length % twelfth_place(unit) == 0
 }
 
 // Reads a size that may begin with Ø, and has no other marks.

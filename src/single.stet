@@ -1,6 +1,6 @@
 // Converts a size that has a single figure and no tolerance: a MAX, a MIN or a reference.
 import ./conversion { Loss }
-import ./length { Length, Places, Unit, is_exact, max_places, reads_as }
+import ./length { Length, Places, Unit, is_exact, max_places, reads_as, twelfth_place }
 
 pub table Kind | word: Str {
   maximum      | "MAX"
@@ -76,8 +76,8 @@ pub fn convert(drawn: Single, unit: Unit, allowed: Loss) -> RoundedFigure? {
 
   // If any loss is allowed, it converts every figure of up to 12 places but a MAX of zero.
   claim if allowed > 0
-      and drawn.last_place >= 10_000_000
-      and (drawn.kind != :maximum or drawn.length >= 10_000_000) {
+      and drawn.last_place >= twelfth_place(:millimeter)
+      and (drawn.kind != :maximum or drawn.length >= twelfth_place(:millimeter)) {
     result is not none
   }
 
