@@ -6,7 +6,7 @@ import ./callout { Marks }
 import ./conversion { Limits, Loss }
 import ./implied { Tolerances }
 import ./length { Length, Unit, is_exact }
-import ./lines { Line, Mistake }
+import ./lines { Entry, Mistake }
 import ./notation { Figure, Form, is_exact_in_12_places }
 import ./single { Single }
 
@@ -114,7 +114,7 @@ fn has_unit_label(name: Str) -> Bool {
 }
 
 pub fn parse(file: Str) -> Drawing {
-  // No line is passed over, and neither is a mistake in one.
+  // No entry is passed over, and neither is a mistake in one.
   claim if succeeds {
     last lines.entries returned found
       and Drawing.add.calls.size == found.size - 1
@@ -124,8 +124,8 @@ pub fn parse(file: Str) -> Drawing {
   entries = lines.entries(file)
   first = entries.first() else fail Mistake { line: 1, message: "the drawing is empty" }
   var drawing = Drawing { unit: parse_units(first) }
-  for line in entries[1..] {
-    drawing.add(line) catch notation.Problem(problem) { fail line.mistake(problem.message) }
+  for entry in entries[1..] {
+    drawing.add(entry) catch notation.Problem(problem) { fail entry.mistake(problem.message) }
   }
 
   if drawing.dimensions.is_empty() { fail first.mistake("the drawing has no sizes") }
@@ -133,27 +133,27 @@ pub fn parse(file: Str) -> Drawing {
 }
 
 // There's no default, since a wrong guess would be off by a factor of 25.4.
-fn parse_units(line: Line) -> Unit {
-  match line.text().words().list() {
+fn parse_units(entry: Entry) -> Unit {
+  match entry.checked_text().words().list() {
     ["units", "in" | "inch" | "inches"] => :inch
     ["units", "mm" | "millimeters" | "millimetres"] => :millimeter
-    else => fail line.mistake("a drawing begins with `units in` or `units mm`")
+    else => fail entry.mistake("a drawing begins with `units in` or `units mm`")
   }
 }
 
-fn Drawing.add(edit self, line: Line) {
-  claim if fails Mistake { line: number, .. } { number == line.number }
+fn Drawing.add(edit self, entry: Entry) {
+  claim if fails Mistake { line, .. } { line == entry.line }
 
-  text = line.text()
-  if text.cut(':') is (name, some(size)) { return @add_dimension(line, name.trim(), size) }
+  text = entry.checked_text()
+  if text.cut(':') is (name, some(size)) { return @add_dimension(entry, name.trim(), size) }
 
   (word, rest) = first_word(text)
-  keyword = keyword_of(word) else fail line.mistake("expected a size, as in `width: 2.50 ±.01`")
+  keyword = keyword_of(word) else fail entry.mistake("expected a size, as in `width: 2.50 ±.01`")
   match keyword {
-    :units => fail line.mistake("a drawing has only one `units` line")
-    :max_loss => @set_max_loss(line, rest)
-    :tolerance => @add_tolerance(line, rest)
-    :fit => @add_pair(line, rest)
+    :units => fail entry.mistake("a drawing has only one `units` line")
+    :max_loss => @set_max_loss(entry, rest)
+    :tolerance => @add_tolerance(entry, rest)
+    :fit => @add_pair(entry, rest)
   }
 }
 
@@ -162,39 +162,39 @@ fn first_word(text: Str) -> (Str, Str) {
   (word, text.trim().trim_prefix(word).trim())
 }
 
-fn Drawing.check_in_title_block(self, line: Line) {
-  if not @dimensions.is_empty() { fail line.mistake("this line has to come before the sizes") }
+fn Drawing.check_in_title_block(self, entry: Entry) {
+  if not @dimensions.is_empty() { fail entry.mistake("this line has to come before the sizes") }
 }
 
-fn Drawing.set_max_loss(edit self, line: Line, percent: Str) {
-  @check_in_title_block(line)
+fn Drawing.set_max_loss(edit self, entry: Entry, percent: Str) {
+  @check_in_title_block(entry)
   if @max_loss is not none {
-    fail line.mistake("the drawing already has a `max-loss` line")
+    fail entry.mistake("the drawing already has a `max-loss` line")
   }
 
   @max_loss = notation.parse_loss(percent)
 }
 
-fn Drawing.add_tolerance(edit self, line: Line, text: Str) {
-  @check_in_title_block(line)
+fn Drawing.add_tolerance(edit self, entry: Entry, text: Str) {
+  @check_in_title_block(entry)
   (word, deviation) = first_word(text)
   form = implied.parse_form(word)
-    else fail line.mistake("expected `tolerance .XX ±.01` or `tolerance fraction ±1/64`")
-  if @tolerances.stated.has(form) { fail line.mistake("`{word}` already has a tolerance") }
+    else fail entry.mistake("expected `tolerance .XX ±.01` or `tolerance fraction ±1/64`")
+  if @tolerances.stated.has(form) { fail entry.mistake("`{word}` already has a tolerance") }
   @tolerances.stated[form] = notation.parse_plus_minus(deviation, @unit)
 }
 
-fn Drawing.implied_deviation(self, line: Line, name: Str, form: Form) -> Length {
-  @tolerances.deviation(form, @unit) else fail line.mistake(
+fn Drawing.implied_deviation(self, entry: Entry, name: Str, form: Form) -> Length {
+  @tolerances.deviation(form, @unit) else fail entry.mistake(
     "`{name}` needs a tolerance beside it, or a line `tolerance {implied.form_name(form)} ±...`"
   )
 }
 
-fn Drawing.add_dimension(edit self, line: Line, name: Str, text: Str) {
+fn Drawing.add_dimension(edit self, entry: Entry, name: Str, text: Str) {
   // A size has the limits that were written, or else those that the title block implies.
   claim if succeeds {
     @dimensions.get(name) is some(added)
-      and added.line == line.number
+      and added.line == entry.line
       and last callout.parse(_, unit) returned found
       and unit == @unit
       and added.marks == found.marks
@@ -219,24 +219,24 @@ fn Drawing.add_dimension(edit self, line: Line, name: Str, text: Str) {
   // It never takes the place of an earlier one.
   claim every earlier, dimension in old @dimensions { @dimensions.get(earlier) == dimension }
 
-  if name.is_empty() { fail line.mistake("a size needs a name before its colon") }
+  if name.is_empty() { fail entry.mistake("a size needs a name before its colon") }
   if keyword_meant_by(name) is some(keyword) {
-    fail line.mistake("`{name}` can't name a size, so write that line as in `{keyword.example}`")
+    fail entry.mistake("`{name}` can't name a size, so write that line as in `{keyword.example}`")
   }
 
   if has_unit_label(name) {
-    fail line.mistake(
+    fail entry.mistake(
       "`{name}` can't name a size, "
         + "so leave the unit out of the name, and write the figures in {@unit.plural}"
     )
   }
 
   if @dimensions.get(name) is some(earlier) {
-    fail line.mistake("`{name}` is already on line {earlier.line}")
+    fail entry.mistake("`{name}` is already on line {earlier.line}")
   }
 
   (written, clause) = text.cut(',')
-  max_loss = if clause is some(after) { some(parse_own_loss(line, after)) } else { none }
+  max_loss = if clause is some(after) { some(parse_own_loss(entry, after)) } else { none }
   var implied_deviation: Length? = none, nominal: Length? = none
   parsed = callout.parse(written, @unit)
   extent: Extent = match parsed.size {
@@ -247,7 +247,7 @@ fn Drawing.add_dimension(edit self, line: Line, name: Str, text: Str) {
       :limits(given)
     }
     :ranged(:alone(figure)) => {
-      deviation = @implied_deviation(line, name, figure.form)
+      deviation = @implied_deviation(entry, name, figure.form)
       implied_deviation = deviation
       nominal = figure.length
       proof implied_limits_leave_room(@tolerances, figure, deviation, @unit)
@@ -256,12 +256,12 @@ fn Drawing.add_dimension(edit self, line: Line, name: Str, text: Str) {
   }
 
   if extent is :limits(limits) and limits.tolerance() == 0 {
-    fail line.mistake("`{name}` has a tolerance of zero")
+    fail entry.mistake("`{name}` has a tolerance of zero")
   }
 
   @dimensions[name] = Dimension {
     name,
-    line: line.number,
+    line: entry.line,
     written: written.words().list().join(" "),
     marks: parsed.marks,
     implied_deviation,
@@ -271,32 +271,32 @@ fn Drawing.add_dimension(edit self, line: Line, name: Str, text: Str) {
   }
 }
 
-fn parse_own_loss(line: Line, clause: Str) -> Loss {
+fn parse_own_loss(entry: Entry, clause: Str) -> Loss {
   (word, percent) = first_word(clause)
   if keyword_of(word) != :max_loss {
-    fail line.mistake("only `max-loss` can follow a comma, and decimals take a point")
+    fail entry.mistake("only `max-loss` can follow a comma, and decimals take a point")
   }
 
   notation.parse_loss(percent)
 }
 
-fn Drawing.add_pair(edit self, line: Line, text: Str) {
+fn Drawing.add_pair(edit self, entry: Entry, text: Str) {
   claim if succeeds {
     @pairs.size == (old @pairs).size + 1 and (old @pairs).is_prefix_of(@pairs)
   }
 
   names = text.split_text(" in ").map(name => name.trim())
-  [shaft, hole] = names else fail line.mistake("expected `fit SHAFT in HOLE`, with just one `in`")
+  [shaft, hole] = names else fail entry.mistake("expected `fit SHAFT in HOLE`, with just one `in`")
   for name in names {
     named =
-      @dimensions.get(name) else fail line.mistake("no size above this line is named `{name}`")
+      @dimensions.get(name) else fail entry.mistake("no size above this line is named `{name}`")
     if not named.can_mate() {
-      fail line.mistake("`{name}` is a radius, MAX, MIN or reference, so it can't be in a fit")
+      fail entry.mistake("`{name}` is a radius, MAX, MIN or reference, so it can't be in a fit")
     }
   }
 
   if shaft == hole {
-    fail line.mistake("`{shaft}` can't be both the shaft and the hole")
+    fail entry.mistake("`{shaft}` can't be both the shaft and the hole")
   }
 
   @pairs.push(Pair { shaft, hole })

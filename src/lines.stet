@@ -1,6 +1,7 @@
-// What drawings and stock lists share: one entry on each line, and comments that begin with //.
+// What drawings and stock lists share: lines that hold entries, and comments that begin with //.
 
-pub type Line { pub readonly number: Int, entry: Text, has_doubled_slash: Bool = false }
+// A size, a stock item or a keyword's line, without its comment.
+pub type Entry { pub readonly line: Int, text: Text, has_doubled_slash: Bool = false }
 
 // Something in a file that its author has to mend.
 pub data Mistake { line: Int, message: Text }
@@ -10,7 +11,7 @@ pub data Mistake { line: Int, message: Text }
 const other_endings: List<Text> = ["\r\n", "\r", "\u{b}", "\u{85}", "\u{2028}", "\u{2029}"]
 
 // A page break ends an entry and its comment too, but editors don't count it as a line's end. So
-// several entries can have the same number.
+// several entries can be on the same line.
 const form_feed = '\u{c}'
 
 fn with_line_feeds(file: Str) -> Text {
@@ -33,16 +34,16 @@ pub fn decode(file: [u8]) -> Str {
   }
 }
 
-// Returns the lines that say something, without their comments.
-pub fn entries(file: Str) -> List<Line> {
-  var found = List<Line>()
+// Returns the file's entries, leaving out any that are blank or only a comment.
+pub fn entries(file: Str) -> List<Entry> {
+  var found = List<Entry>()
   for index, line in with_line_feeds(file.trim_prefix("\u{feff}")).lines() {
     for piece in line.split(form_feed) {
       (before, comment) = piece.cut_text("//")
-      entry = before.trim()
-      if entry.is_empty() { continue }
+      text = before.trim()
+      if text.is_empty() { continue }
       has_doubled_slash = comment is some(after) and is_between_figures(before, after)
-      found.push(Line { number: index + 1, entry, has_doubled_slash })
+      found.push(Entry { line: index + 1, text, has_doubled_slash })
     }
   }
 
@@ -60,9 +61,10 @@ fn looks_commented_out(entry: [u8]) -> Bool {
   entry.starts_with("--") or entry.starts_with("#") and entry.get(1) is not some('0'..='9')
 }
 
-// An entry is refused here, and not by `entries`, so that mistakes on earlier lines come first.
-pub fn Line.text(self) -> Str {
-  if looks_commented_out(@entry) {
+// Refuses an entry whose comment may not be what its author meant. That's done here, and not by
+// `entries`, so that mistakes in earlier entries come first.
+pub fn Entry.checked_text(self) -> Str {
+  if looks_commented_out(@text) {
     fail @mistake("a comment begins with //, and a name can't begin with -- or with # and no digit")
   }
 
@@ -72,7 +74,7 @@ pub fn Line.text(self) -> Str {
     )
   }
 
-  @entry
+  @text
 }
 
-pub fn Line.mistake(self, message: Str) -> Mistake { Mistake { line: @number, message } }
+pub fn Entry.mistake(self, message: Str) -> Mistake { Mistake { line: @line, message } }

@@ -15,16 +15,16 @@ test "each line's entry is found, with its number, however the lines end" (
   written: List<(Content, Ending)>,
   last: Content,
 ) {
-  var file = "", expected = List<Line>(), number = 1
+  var file = "", expected = List<Entry>(), number = 1
   for (content, ending) in written {
     file.add("{content.text}{ending.text}")
-    expected.push(Line { number, entry: content.entry })
+    expected.push(Entry { line: number, text: content.entry })
     number += ending.lines_ended
   }
 
   file.add(last.text)
-  expected.push(Line { number, entry: last.entry })
-  expect entries(file) == expected.filter(line => not line.entry.is_empty())
+  expected.push(Entry { line: number, text: last.entry })
+  expect entries(file) == expected.filter(entry => not entry.text.is_empty())
 }
 
 // The report for a drawing and a stock list, or the first mistake without its line.

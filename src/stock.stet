@@ -1,7 +1,7 @@
 // Reads a stock list, and finds the items that fall within a size's limits.
 import ./conversion { Limits }
 import ./length { Length }
-import ./lines { Line }
+import ./lines { Entry }
 import ./notation
 
 // Decimal places imply nothing about a supplier's tolerance. So an item that's listed without one
@@ -13,12 +13,12 @@ pub fn parse(file: Str) -> List<Item> {
     last lines.entries returned found and result.size == found.size
   }
 
-  lines.entries(file).map(line => {
-    parse_item(line) catch notation.Problem(problem) { fail line.mistake(problem.message) }
+  lines.entries(file).map(entry => {
+    parse_item(entry) catch notation.Problem(problem) { fail entry.mistake(problem.message) }
   })
 }
 
-fn parse_item(line: Line) -> Item {
+fn parse_item(entry: Entry) -> Item {
   // An item has all of the tolerance that was listed, and no other.
   claim if succeeds {
     last notation.parse_size returned size and match size {
@@ -28,18 +28,18 @@ fn parse_item(line: Line) -> Item {
     }
   }
 
-  (before, after) = line.text().cut(':')
+  (before, after) = entry.checked_text().cut(':')
   name = before.trim()
-  size = after else fail line.mistake("expected an item, as in `ground rod: 12 +0 -0.011 mm`")
+  size = after else fail entry.mistake("expected an item, as in `ground rod: 12 +0 -0.011 mm`")
   if size.has(':') {
-    fail line.mistake(
+    fail entry.mistake(
       "an item has just one colon, "
         + "so put the rest in a comment, as in `rod: .5 in // length: 36 in`"
     )
   }
 
-  if name.is_empty() { fail line.mistake("an item needs a name before its colon") }
-  unit = notation.unit_named_in(size) else fail line.mistake("`{name}` needs a unit, `in` or `mm`")
+  if name.is_empty() { fail entry.mistake("an item needs a name before its colon") }
+  unit = notation.unit_named_in(size) else fail entry.mistake("`{name}` needs a unit, `in` or `mm`")
 
   written = size.words().list().join(" ")
   match notation.parse_size(size, unit) {
