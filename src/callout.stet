@@ -1,9 +1,20 @@
 // Reads a drawing's callouts, such as 4X Ø.250 THRU: a size, and the marks around it.
 import ./length { Length, Unit, ticks_in }
-import ./notation { Form, Problem, Written }
+import ./notation { Form, Written }
 import ./single { Kind, Single }
 
 const capitals = ascii_set_where(letter => letter is 'A'..='Z')
+
+// What can be wrong with a callout, apart from its figures.
+pub table Problem | message: Str {
+  date_like
+    | "put a date or a part number in a comment, after //, "
+      + "or write a size's deviations with spaces, as in 20 0 -1"
+  zero_count      | "a count has to be 1 or more, as in 4X"
+  repeated_word   | "write THRU and TYP just once each"
+  not_one_figure  | "a MAX, a MIN or a reference has just one figure, and no tolerance"
+  zero_maximum    | "a MAX has to be above zero"
+}
 
 pub table Symbol | text: Str {
   diameter       | "Ø"

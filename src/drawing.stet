@@ -125,7 +125,13 @@ pub fn parse(file: Str) -> Drawing {
   first = entries.first() else fail Mistake { line: 1, message: "the drawing is empty" }
   var drawing = Drawing { unit: parse_units(first) }
   for entry in entries[1..] {
-    drawing.add(entry) catch notation.Problem(problem) { fail entry.mistake(problem.message) }
+    drawing.add(entry) catch failure {
+      fail match failure {
+        Mistake(mistake) => mistake
+        notation.Problem(problem) => entry.mistake(problem.message)
+        callout.Problem(problem) => entry.mistake(problem.message)
+      }
+    }
   }
 
   if drawing.dimensions.is_empty() { fail first.mistake("the drawing has no sizes") }

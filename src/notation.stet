@@ -19,9 +19,6 @@ pub table Problem | message: Str {
   slashed_whole   | "write a mixed number as in 2 3/8, or both limits in full, as in .998/1.000"
   shortened_limit | "write both limits in full, as in 24.95/24.98, 24.98/25.00 or 24.98 to 25"
   grouped_digits  | "write a figure with no spaces between its digits, as in 2000"
-  date_like
-    | "put a date or a part number in a comment, after //, "
-      + "or write a size's deviations with spaces, as in 20 0 -1"
   too_many_places | "a decimal may have at most {max_written_places} decimal places"
   inexact         | "a figure has to be exact in {max_written_places} decimal places"
   huge_fraction
@@ -29,10 +26,6 @@ pub table Problem | message: Str {
       + "and note that a figure has to be exact in {max_written_places} decimal places"
   too_large       | "this size is too large"
   negative        | "the lower limit is below zero"
-  zero_count      | "a count has to be 1 or more, as in 4X"
-  repeated_word   | "write THRU and TYP just once each"
-  not_one_figure  | "a MAX, a MIN or a reference has just one figure, and no tolerance"
-  zero_maximum    | "a MAX has to be above zero"
   not_plus_minus  | "expected a tolerance such as ±.01 or +/-1/64"
   not_a_loss      | "expected a percentage from 0% to 99.99%, with at most two decimal places"
 }
