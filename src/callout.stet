@@ -133,3 +133,9 @@ fn cut_symbol(text: Str) -> (Symbol?, Str) {
   symbol = Symbol.all.first_where(known => text.starts_with(known.text)) else return (none, text)
   (symbol, text.trim_prefix(symbol.text))
 }
+
+// Takes off a diameter's symbol, which is the only mark that a stock item's size may have.
+pub fn without_diameter(text: Str) -> Str {
+  (symbol, figures) = cut_symbol(text.trim_start())
+  if symbol is some(:diameter | :diameter_sign) { figures } else { text }
+}

@@ -15,7 +15,16 @@ test "marks change no limits" {
     each("2", "1 1/2", "1-1/2 in", ".25 ±.01", "3/8 +1/64 -0", "12 0 -.04", ".502/.500", "1 to 2")
   marked =
     "{each("", "2X ")}{each("", "Ø", "⌀", "R")}{size}{each("", " THRU", " TYP", " THRU TYP")}"
-  expect parse(marked, :inch).size == :ranged(notation.parse_size(size, :inch))
+  expect parse(marked, :inch).size == :ranged(notation.parse_figures(size, :inch))
+}
+
+test "a diameter's symbol can be taken off by itself, and no other mark can" {
+  size = notation.parse_figures(without_diameter(each("Ø.5", "⌀ .5 in", " Ø.5", ".5")), :inch)
+  expect size is :alone(figure) and figure.length * 2 == Unit.inch.step(0)
+  expect notation.parse_figures(
+    without_diameter(each("R.5", "ØØ.5", "Ø⌀.5", "2X Ø.5")),
+    :inch,
+  ) fails :not_a_size
 }
 
 test "a mark that's out of place, or not in capitals, is refused" {

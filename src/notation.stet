@@ -40,12 +40,7 @@ pub spec fn is_exact_in_12_places(length: Int, unit: Unit) -> Bool {
   length % twelfth_place(unit) == 0
 }
 
-// Reads a size that may begin with Ø, and has no other marks.
-pub fn parse_size(text: Str, unit: Unit) -> Written {
-  size = text.trim_start()
-  parse_figures(size.strip_prefix("Ø") else size.trim_prefix("⌀"), unit)
-}
-
+// Reads a size's figures, which have none of a callout's marks around them.
 pub fn parse_figures(text: Str, unit: Unit) -> Written {
   claim if succeeds {
     match result {

@@ -1,4 +1,5 @@
 // Reads a stock list, and finds the items that fall within a size's limits.
+import ./callout
 import ./conversion { Limits }
 import ./length { Length }
 import ./lines { Entry }
@@ -21,7 +22,7 @@ pub fn parse(file: Str) -> List<Item> {
 fn parse_item(entry: Entry) -> Item {
   // An item has all of the tolerance that was listed, and no other.
   claim if succeeds {
-    last notation.parse_size returned size and match size {
+    last notation.parse_figures returned size and match size {
       :toleranced(limits, _) => result.limits == limits and not result.is_nominal
       :alone(figure) =>
         result.limits.low == figure.length == result.limits.high and result.is_nominal
@@ -42,7 +43,7 @@ fn parse_item(entry: Entry) -> Item {
   unit = notation.unit_named_in(size) else fail entry.mistake("`{name}` needs a unit, `in` or `mm`")
 
   written = size.words().list().join(" ")
-  match notation.parse_size(size, unit) {
+  match notation.parse_figures(callout.without_diameter(size), unit) {
     :toleranced(limits, _) => Item { name, written, limits, is_nominal: false }
     :alone(figure) => {
       Item {

@@ -3,7 +3,8 @@ import ./helpers { refusal }
 import ./length { Unit }
 
 fn names_within(size: Str, list: Str) -> List<Text> {
-  :toleranced(limits, _) = notation.parse_size(size, :inch) else panic("the test gives a tolerance")
+  :toleranced(limits, _) =
+    notation.parse_figures(size, :inch) else panic("the test gives a tolerance")
   within(parse(list), limits).map(item => item.name)
 }
 
