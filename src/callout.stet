@@ -130,8 +130,11 @@ fn cut_kind(text: Str) -> (Str, Kind?) {
 }
 
 fn cut_symbol(text: Str) -> (Symbol?, Str) {
-  symbol = Symbol.all.first_where(known => text.starts_with(known.text)) else return (none, text)
-  (symbol, text.trim_prefix(symbol.text))
+  for symbol in Symbol.all {
+    if text.strip_prefix(symbol.text) is some(rest) { return (symbol, rest) }
+  }
+
+  (none, text)
 }
 
 // Takes off a diameter's symbol, which is the only mark that a stock item's size may have.

@@ -9,6 +9,7 @@ import ./length { Length, Unit, is_exact }
 import ./lines { Entry, Mistake }
 import ./notation { Figure, Form, is_exact_in_12_places }
 import ./single { Single }
+import ./spelling
 
 pub type Extent = limits(Limits) | single(Single)
 
@@ -102,17 +103,6 @@ fn keyword_meant_by(name: Str) -> Keyword? {
   }
 }
 
-const unit_spellings: List<Text> = [
-  "in", "in.", "inch", "inches", "mm", "millimeters", "millimetres",
-]
-
-// Even the drawing's own unit counts, as in `bore (in)`, since a redrawing keeps the name.
-fn has_unit_label(name: Str) -> Bool {
-  if not name.has('(') and not name.has('[') { return false }
-  lowered = name.lower_ascii()
-  unit_spellings.any(unit => lowered.contains("({unit})") or lowered.contains("[{unit}]"))
-}
-
 pub fn parse(file: Str) -> Drawing {
   // No entry is passed over, and neither is a mistake in one.
   claim if succeeds {
@@ -140,11 +130,12 @@ pub fn parse(file: Str) -> Drawing {
 
 // There's no default, since a wrong guess would be off by a factor of 25.4.
 fn parse_units(entry: Entry) -> Unit {
-  match entry.checked_text().words().list() {
-    ["units", "in" | "inch" | "inches"] => :inch
-    ["units", "mm" | "millimeters" | "millimetres"] => :millimeter
-    else => fail entry.mistake("a drawing begins with `units in` or `units mm`")
+  if entry.checked_text().words().list() is ["units", word]
+      and spelling.declared_unit(word) is some(unit) {
+    return unit
   }
+
+  fail entry.mistake("a drawing begins with `units in` or `units mm`")
 }
 
 fn Drawing.add(edit self, entry: Entry) {
@@ -230,7 +221,8 @@ fn Drawing.add_dimension(edit self, entry: Entry, name: Str, text: Str) {
     fail entry.mistake("`{name}` can't name a size, so write that line as in `{keyword.example}`")
   }
 
-  if has_unit_label(name) {
+  // Even the drawing's own unit counts, as in `bore (in)`, since a redrawing keeps the name.
+  if spelling.has_unit_label(name) {
     fail entry.mistake(
       "`{name}` can't name a size, "
         + "so leave the unit out of the name, and write the figures in {@unit.plural}"

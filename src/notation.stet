@@ -2,6 +2,7 @@
 import scan { Scanner }
 import ./conversion { Limits, Loss }
 import ./length { Length, Places, Unit, ticks_in, twelfth_place }
+import ./spelling
 
 // This is fewer than a converted figure may have, so that there are always places to add.
 pub const max_written_places = 12
@@ -154,21 +155,8 @@ fn read_figure(edit input: Scanner, unit: Unit) -> Figure {
     read_decimal_or_mixed(edit input, unit)
   }
 
-  if eat_unit(edit input) is some(named) and named != unit { fail Problem.wrong_unit }
+  if spelling.eat_unit(edit input) is some(named) and named != unit { fail Problem.wrong_unit }
   figure
-}
-
-// Finds the unit to parse a size in. Parsing then checks that each of its figures agrees.
-pub fn unit_named_in(size: Str) -> Unit? {
-  if size.contains("mm") { return :millimeter }
-  if size.contains("in") or size.contains("\"") { return :inch }
-  none
-}
-
-fn eat_unit(edit input: Scanner) -> Unit? {
-  if input.eat_token("mm") { return :millimeter }
-  if input.eat_token("in") or input.eat_token("\"") { return :inch }
-  none
 }
 
 fn read_decimal_or_mixed(edit input: Scanner, unit: Unit) -> Figure {

@@ -4,6 +4,7 @@ import ./conversion { Limits }
 import ./length { Length }
 import ./lines { Entry }
 import ./notation
+import ./spelling
 
 // Decimal places imply nothing about a supplier's tolerance. So an item that's listed without one
 // is nominal, and both of its limits are its one figure.
@@ -40,7 +41,7 @@ fn parse_item(entry: Entry) -> Item {
   }
 
   if name.is_empty() { fail entry.mistake("an item needs a name before its colon") }
-  unit = notation.unit_named_in(size) else fail entry.mistake("`{name}` needs a unit, `in` or `mm`")
+  unit = spelling.unit_named_in(size) else fail entry.mistake("`{name}` needs a unit, `in` or `mm`")
 
   written = size.words().list().join(" ")
   match notation.parse_figures(callout.without_diameter(size), unit) {
