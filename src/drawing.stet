@@ -1,14 +1,15 @@
 // Reads a drawing: its title block, and then its sizes and fits.
 part proofs/coarse_enough
 
-import unicode
 import ./callout { Marks }
 import ./conversion { Limits, Loss }
 import ./implied { Tolerances }
+import ./keyword { Keyword }
 import ./length { Length, Unit, is_exact }
 import ./lines { Entry, Mistake }
 import ./notation { Figure, Form, is_exact_in_12_places }
 import ./single { Single }
+import ./size_name
 import ./spelling
 
 pub type Extent = limits(Limits) | single(Single)
@@ -74,35 +75,6 @@ pub spec fn leaves_room_to_round(limits: Limits, unit: Unit) -> Bool {
     and limits.high - limits.low >= unit.step(12)
 }
 
-table Keyword | text: Str   | example: Str {
-  units       | "units"     | "units in"
-  max_loss    | "max-loss"  | "max-loss 5%"
-  tolerance   | "tolerance" | "tolerance .XX ±.01"
-  fit         | "fit"       | "fit pin in bore"
-}
-
-fn keyword_of(word: Str) -> Keyword? { Keyword.all.first_where(keyword => keyword.text == word) }
-
-// Returns the keyword whose line was meant, if this name reads like one. Read as a size,
-// `tolerance .XX: .001` would leave later figures with a tolerance that the designer didn't choose.
-// A name can still begin with a keyword, as `tolerance ring` does.
-fn keyword_meant_by(name: Str) -> Keyword? {
-  lowered = name.lower_ascii()
-  words = unicode.words(lowered)
-  if words.any(word => implied.parse_form(word) is some(:decimal(places)) and places > 0) {
-    return :tolerance
-  }
-
-  match words {
-    ["units"] => :units
-    ["max-loss", ..] | ["max", "loss", ..] => :max_loss
-    ["tolerance" | "tolerances", form, ..] if implied.parse_form(form) is not none => :tolerance
-    ["fit", ..] if words.size == 1 or words.has("in") => :fit
-    [.., "tolerance" | "tolerances"] => :tolerance
-    else => none
-  }
-}
-
 pub fn parse(file: Str) -> Drawing {
   // No entry is passed over, and neither is a mistake in one.
   claim if succeeds {
@@ -145,7 +117,8 @@ fn Drawing.add(edit self, entry: Entry) {
   if text.cut(':') is (name, some(size)) { return @add_dimension(entry, name.trim(), size) }
 
   (word, rest) = first_word(text)
-  keyword = keyword_of(word) else fail entry.mistake("expected a size, as in `width: 2.50 ±.01`")
+  keyword =
+    Keyword.spelled(word) else fail entry.mistake("expected a size, as in `width: 2.50 ±.01`")
   match keyword {
     :units => fail entry.mistake("a drawing has only one `units` line")
     :max_loss => @set_max_loss(entry, rest)
@@ -216,19 +189,7 @@ fn Drawing.add_dimension(edit self, entry: Entry, name: Str, text: Str) {
   // It never takes the place of an earlier one.
   claim every earlier, dimension in old @dimensions { @dimensions.get(earlier) == dimension }
 
-  if name.is_empty() { fail entry.mistake("a size needs a name before its colon") }
-  if keyword_meant_by(name) is some(keyword) {
-    fail entry.mistake("`{name}` can't name a size, so write that line as in `{keyword.example}`")
-  }
-
-  // Even the drawing's own unit counts, as in `bore (in)`, since a redrawing keeps the name.
-  if spelling.has_unit_label(name) {
-    fail entry.mistake(
-      "`{name}` can't name a size, "
-        + "so leave the unit out of the name, and write the figures in {@unit.plural}"
-    )
-  }
-
+  size_name.check(entry, name, @unit)
   if @dimensions.get(name) is some(earlier) {
     fail entry.mistake("`{name}` is already on line {earlier.line}")
   }
@@ -271,7 +232,7 @@ fn Drawing.add_dimension(edit self, entry: Entry, name: Str, text: Str) {
 
 fn parse_own_loss(entry: Entry, clause: Str) -> Loss {
   (word, percent) = first_word(clause)
-  if keyword_of(word) != :max_loss {
+  if Keyword.spelled(word) != :max_loss {
     fail entry.mistake("only `max-loss` can follow a comma, and decimals take a point")
   }
 
