@@ -1,7 +1,7 @@
 // Reads a drawing: its title block, and then its sizes and fits.
 part proofs/coarse_enough
 
-import ./callout { Marks }
+import ./callout { Marks, Stated }
 import ./conversion { Limits, Loss }
 import ./implied { Tolerances }
 import ./keyword { Keyword }
@@ -12,21 +12,33 @@ import ./single { Single }
 import ./size_name
 import ./spelling
 
-pub type Extent = limits(Limits) | single(Single)
+// What a size's two limits were worked out from.
+pub type Basis =
+  | two_limits                                   // They were written out, as in .500 to .502.
+  | toleranced(nominal: Length)                  // A tolerance was written beside the figure.
+  | implied(nominal: Length, deviation: Length)  // The figure stood alone.
+
+pub type Extent = limits(Limits, Basis) | single(Single)
+
+// The figure that its tolerance is measured from, if there is one.
+pub fn Extent.nominal(self) -> Length? {
+  match self {
+    :limits(_, :toleranced(nominal)) | :limits(_, :implied(nominal, _)) => nominal
+    :limits(_, :two_limits) | :single(_) => none
+  }
+}
 
 pub data Dimension {
   name: Text,
   line: Int,
   written: Text,
   marks: Marks,
-  implied_deviation: Length?,  // This is none unless its tolerance was implied.
-  nominal: Length?,            // The figure that its tolerance is measured from, if there is one.
   extent: Extent,
   max_loss: Loss?,  // This overrides any other allowance.
 }
 
 // Whether it has the two limits of a shaft, a hole or a piece of stock. A radius is half of one.
-pub fn Dimension.can_mate(self) -> Bool { @extent is :limits(_) and @marks.symbol != :radius }
+pub fn Dimension.can_mate(self) -> Bool { @extent is :limits(_, _) and @marks.symbol != :radius }
 
 // The names of two of the drawing's sizes.
 pub data Pair { shaft: Text, hole: Text }
@@ -57,7 +69,7 @@ pub type Drawing {
 // Whether the size is coarse enough to convert under any allowance above 0%.
 pub spec fn is_coarse_enough(extent: Extent, unit: Unit) -> Bool {
   match extent {
-    :limits(limits) => leaves_room_to_round(limits, unit)
+    :limits(limits, _) => leaves_room_to_round(limits, unit)
     :single(size) => {
       is_exact_in_12_places(size.length, unit)
         and size.last_place >= unit.step(12)
@@ -154,36 +166,15 @@ fn Drawing.add_tolerance(edit self, entry: Entry, text: Str) {
   @tolerances.stated[form] = notation.parse_plus_minus(deviation, @unit)
 }
 
-fn Drawing.implied_deviation(self, entry: Entry, name: Str, form: Form) -> Length {
-  @tolerances.deviation(form, @unit) else fail entry.mistake(
-    "`{name}` needs a tolerance beside it, or a line `tolerance {implied.form_name(form)} ±...`"
-  )
-}
-
 fn Drawing.add_dimension(edit self, entry: Entry, name: Str, text: Str) {
-  // A size has the limits that were written, or else those that the title block implies.
+  // A size has the marks and the extent that its callout states.
   claim if succeeds {
     @dimensions.get(name) is some(added)
       and added.line == entry.line
       and last callout.parse(_, unit) returned found
       and unit == @unit
       and added.marks == found.marks
-      and match found.size {
-        :single(size) => added.extent == :single(size) and added.implied_deviation is none
-        :ranged(:toleranced(given, given_nominal)) => {
-          added.extent == :limits(given)
-            and added.nominal == given_nominal
-            and added.implied_deviation is none
-        }
-        :ranged(:alone(figure)) => {
-          @tolerances.deviation(figure.form, @unit) is some(deviation)
-            and added.implied_deviation == deviation
-            and added.nominal == figure.length
-            and added.extent is :limits(limits)
-            and limits.low == figure.length - deviation
-            and limits.high == figure.length + deviation
-        }
-      }
+      and is_extent_of(added.extent, found.size, @tolerances, @unit)
   }
 
   // It never takes the place of an earlier one.
@@ -195,48 +186,78 @@ fn Drawing.add_dimension(edit self, entry: Entry, name: Str, text: Str) {
   }
 
   (written, clause) = text.cut(',')
-  max_loss = if clause is some(after) { some(parse_own_loss(entry, after)) } else { none }
-  var implied_deviation: Length? = none, nominal: Length? = none
+  max_loss = parse_own_loss(entry, clause)
   parsed = callout.parse(written, @unit)
-  extent: Extent = match parsed.size {
-    :single(size) => :single(size)
-    :ranged(:toleranced(given, given_nominal)) => {
-      nominal = given_nominal
-      proof written_limits_leave_room(given, @unit)
-      :limits(given)
-    }
-    :ranged(:alone(figure)) => {
-      deviation = @implied_deviation(entry, name, figure.form)
-      implied_deviation = deviation
-      nominal = figure.length
-      proof implied_limits_leave_room(@tolerances, figure, deviation, @unit)
-      :limits(notation.plus_minus(figure.length, deviation))
-    }
-  }
-
-  if extent is :limits(limits) and limits.tolerance() == 0 {
-    fail entry.mistake("`{name}` has a tolerance of zero")
-  }
-
+  extent = @extent_of(entry, name, parsed.size)
   @dimensions[name] = Dimension {
     name,
     line: entry.line,
     written: written.words().list().join(" "),
     marks: parsed.marks,
-    implied_deviation,
-    nominal,
     extent,
     max_loss,
   }
 }
 
-fn parse_own_loss(entry: Entry, clause: Str) -> Loss {
-  (word, percent) = first_word(clause)
+// Reads what follows a size's comma, if it has one.
+fn parse_own_loss(entry: Entry, clause: Str?) -> Loss? {
+  (word, percent) = first_word(try clause)
   if Keyword.spelled(word) != :max_loss {
     fail entry.mistake("only `max-loss` can follow a comma, and decimals take a point")
   }
 
   notation.parse_loss(percent)
+}
+
+// Whether it has the limits that were written, or else those that the title block implies.
+spec fn is_extent_of(extent: Extent, stated: Stated, tolerances: Tolerances, unit: Unit) -> Bool {
+  match stated {
+    :single(size) => extent == :single(size)
+    :ranged(:toleranced(given, nominal)) => {
+      extent is :limits(limits, :two_limits | :toleranced(_))
+        and limits == given
+        and extent.nominal() == nominal
+    }
+    :ranged(:alone(figure)) => {
+      extent is :limits(limits, :implied(_, deviation))
+        and tolerances.deviation(figure.form, unit) == deviation
+        and extent.nominal() == figure.length
+        and limits.low == figure.length - deviation
+        and limits.high == figure.length + deviation
+    }
+  }
+}
+
+fn Drawing.extent_of(self, entry: Entry, name: Str, stated: Stated) -> Extent {
+  proved require has_written_figures(stated, @unit)
+  claim if succeeds {
+    is_extent_of(result, stated, @tolerances, @unit) and is_coarse_enough(result, @unit)
+  }
+
+  extent: Extent = match stated {
+    :single(size) => :single(size)
+    :ranged(:toleranced(limits, nominal)) => {
+      proof written_limits_leave_room(limits, @unit)
+      :limits(limits, if nominal is some(figure) { :toleranced(figure) } else { :two_limits })
+    }
+    :ranged(:alone(figure)) => {
+      deviation = @implied_deviation(entry, name, figure.form)
+      proof implied_limits_leave_room(@tolerances, figure, deviation, @unit)
+      :limits(notation.plus_minus(figure.length, deviation), :implied(figure.length, deviation))
+    }
+  }
+
+  if extent is :limits(limits, _) and limits.tolerance() == 0 {
+    fail entry.mistake("`{name}` has a tolerance of zero")
+  }
+
+  extent
+}
+
+fn Drawing.implied_deviation(self, entry: Entry, name: Str, form: Form) -> Length {
+  @tolerances.deviation(form, @unit) else fail entry.mistake(
+    "`{name}` needs a tolerance beside it, or a line `tolerance {implied.form_name(form)} ±...`"
+  )
 }
 
 fn Drawing.add_pair(edit self, entry: Entry, text: Str) {

@@ -2,7 +2,7 @@ import sim
 import ./helpers { refusal }
 
 pub fn limits_of(drawing: Drawing, name: Str) -> Text {
-  some(:limits(limits)) = drawing.dimensions.get(name)?.extent else return "no limits"
+  some(:limits(limits, _)) = drawing.dimensions.get(name)?.extent else return "no limits"
   low = drawing.unit.figure(limits.low, 6).without_trailing_zeros()
   "{low} to {drawing.unit.figure(limits.high, 6).without_trailing_zeros()}"
 }
@@ -136,7 +136,7 @@ test "a MAX, a MIN or a reference takes no tolerance from the title block, and n
   title = each("", "tolerance .XX ±.01", "tolerance X ±1")
   size = "{each("2", "2.0", "2.00", "2 1/2")} {each("MAX", "MIN", "REF")}"
   expect parse("units in\n{title}\na: {size}").dimensions.get("a")
-    is some(Dimension { extent: :single(_), implied_deviation: none, .. })
+    is some(Dimension { extent: :single(_), .. })
 }
 
 test "no line is cut short by doubling a slash between two figures" {

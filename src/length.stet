@@ -33,13 +33,13 @@ pub spec fn ticks_in(unit: Unit) -> Int {
 
 // The length of a 1 in the 12th decimal place, which is the finest that a drawing can state.
 pub spec fn twelfth_place(unit: Unit) -> Int {
-  claim result * 10.power(12) == ticks_in(unit)
-
   match unit {
     :inch => 254_000_000
     :millimeter => 10_000_000
   }
 }
+
+claim every unit: Unit { twelfth_place(unit) * 10.power(12) == ticks_in(unit) }
 
 // Whether moving the decimal point this many places leaves a whole number of units.
 pub spec fn is_exact(length: Int, unit: Unit, places: Places) -> Bool {

@@ -93,7 +93,7 @@ fn size_text(size: ConvertedSize, is_centered: Bool) -> Text {
     :narrowed(drawn, rounded) => {
       if is_centered {
         reads_as_centered(result, rounded)
-      } else if size.drawn.nominal is some(nominal) {
+      } else if size.drawn.extent.nominal() is some(nominal) {
         reads_as_toleranced(result, convert_nominal(nominal, drawn, rounded), rounded)
       } else {
         reads_as_range(
@@ -107,7 +107,7 @@ fn size_text(size: ConvertedSize, is_centered: Bool) -> Text {
     :rounded(drawn, rounded) => rounded.text(drawn.kind)
     :narrowed(drawn, rounded) => {
       if is_centered { return centered(rounded) }
-      nominal = size.drawn.nominal else return rounded.text()
+      nominal = size.drawn.extent.nominal() else return rounded.text()
       toleranced(convert_nominal(nominal, drawn, rounded), rounded)
     }
   }

@@ -123,10 +123,11 @@ fn expect_reads_back(sheet: Sheet, is_centered: Bool = false) {
   expect again.dimensions.keys() == sheet.sizes.keys()
   for name, size in sheet.sizes {
     found = again.dimensions.get(name) else panic("they have the same names")
-    expect found.marks == size.drawn.marks and found.implied_deviation is none
+    expect found.marks == size.drawn.marks
     match size.change {
       :narrowed(_, rounded) => {
-        expect found.extent == :limits(rounded.limits)
+        expect found.extent is :limits(limits, :two_limits | :toleranced(_))
+          and limits == rounded.limits
         if is_centered { expect found.written.contains(" ±") }
       }
       :rounded(drawn, rounded) => {

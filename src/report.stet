@@ -215,7 +215,7 @@ fn cautions(item: Item, converted: Limits) -> Text {
 }
 
 fn as_drawn(dimension: Dimension, unit: Unit) -> Text {
-  deviation = dimension.implied_deviation else return dimension.written
+  :limits(_, :implied(_, deviation)) = dimension.extent else return dimension.written
   "{dimension.written} (implied ±{unit.shortest(deviation)})"
 }
 

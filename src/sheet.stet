@@ -17,7 +17,7 @@ pub type ConvertedSize {
   pub readonly change: Change,
 }
   claim match @change {
-    :narrowed(limits, _) => @drawn.extent == :limits(limits)
+    :narrowed(limits, _) => @drawn.extent is :limits(drawn, _) and drawn == limits
     :rounded(size, _) => @drawn.extent == :single(size)
   }
 
@@ -82,7 +82,7 @@ spec fn is_refused(dimension: Dimension, source: Drawing, requested: Loss?) -> B
 
 spec fn has_exact_inches(extent: Extent) -> Bool {
   match extent {
-    :limits(limits) => is_exact(limits.low, :inch, 18) and is_exact(limits.high, :inch, 18)
+    :limits(limits, _) => is_exact(limits.low, :inch, 18) and is_exact(limits.high, :inch, 18)
     :single(size) => is_exact(size.length, :inch, 18)
   }
 }
@@ -175,7 +175,7 @@ fn convert_size(drawn: Dimension, unit: Unit, allowed: Loss) -> ConvertedSize {
 
 fn convert_extent(extent: Extent, unit: Unit, allowed: Loss) -> Change? {
   match extent {
-    :limits(limits) => :narrowed(limits, try conversion.convert(limits, unit, allowed))
+    :limits(limits, _) => :narrowed(limits, try conversion.convert(limits, unit, allowed))
     :single(size) => :rounded(size, try single.convert(size, unit, allowed))
   }
 }
@@ -185,8 +185,8 @@ fn mate(hole: ConvertedSize, shaft: ConvertedSize) -> Fit {
   claim is_worked_out(result, hole, shaft)
 
   // Parts that always went together freely still do, and parts that always gripped still grip.
-  claim hole.drawn.extent is :limits(bore)
-    and shaft.drawn.extent is :limits(pin)
+  claim hole.drawn.extent is :limits(bore, _)
+    and shaft.drawn.extent is :limits(pin, _)
     and (bore.low <= pin.high or result.converted.least > 0)
     and (bore.high >= pin.low or result.converted.most < 0)
 

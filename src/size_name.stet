@@ -3,11 +3,13 @@ import unicode
 import ./implied
 import ./keyword { Keyword }
 import ./length { Unit }
-import ./lines { Entry }
+import ./lines { Entry, Mistake }
 import ./spelling
 
 // Refuses a name that's missing, or that suggests that its entry would be misread as a size.
 pub fn check(entry: Entry, name: Str, unit: Unit) {
+  claim if fails Mistake { line, .. } { line == entry.line }
+
   if name.is_empty() { fail entry.mistake("a size needs a name before its colon") }
   if keyword_meant_by(name) is some(keyword) {
     fail entry.mistake("`{name}` can't name a size, so write that line as in `{keyword.example}`")

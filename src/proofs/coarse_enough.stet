@@ -1,6 +1,19 @@
 // Why a size that was read is never too fine to convert.
 part of drawing
 
+// What reading a callout leaves true of its figures.
+spec fn has_written_figures(stated: Stated, unit: Unit) -> Bool {
+  match stated {
+    :single(size) => is_coarse_enough(:single(size), unit)
+    :ranged(:toleranced(limits, _)) => {
+      is_exact_in_12_places(limits.low, unit) and is_exact_in_12_places(limits.high, unit)
+    }
+    :ranged(:alone(figure)) => {
+      is_exact_in_12_places(figure.length, unit) and figure.form is :fraction | :decimal(0..=12)
+    }
+  }
+}
+
 proof fn written_limits_leave_room(limits: Limits, unit: Unit) {
   require is_exact_in_12_places(limits.low, unit), is_exact_in_12_places(limits.high, unit)
   claim limits.low == limits.high or leaves_room_to_round(limits, unit)
