@@ -1,22 +1,11 @@
 // Writes a converted drawing, in the notation that drawings are read in.
-import ./conversion { RoundedLimits, Limits }
+import ./conversion { Limits, RoundedLimits }
 import ./drawing { Pair }
 import ./length { Length, Places, Unit, is_exact, reads_as, reads_as_range }
 import ./lines { Mistake }
 import ./notation { max_written_places }
 import ./sheet { ConvertedSize, Sheet }
 import ./single
-
-spec fn is_too_fine(size: ConvertedSize) -> Bool {
-  match size.change {
-    :narrowed(_, rounded) => rounded.places > 12
-    :rounded(_, rounded) => rounded.places > 12
-  }
-}
-
-spec fn has_too_fine_middle(size: ConvertedSize) -> Bool {
-  size.change is :narrowed(_, rounded) and places_of_middle(rounded) > 12
-}
 
 pub fn text(sheet: Sheet, is_centered: Bool = false) -> Text {
   // It refuses only a size with more places than a drawing may have, and gives its line.
@@ -32,29 +21,76 @@ pub fn text(sheet: Sheet, is_centered: Bool = false) -> Text {
 
   claim if succeeds { result == drawing_lines(sheet, is_centered).join("") }
 
-  unit = sheet.drawn_in.other()
-  for _, size in sheet.sizes {
-    if size.places() > max_written_places { fail too_fine(size, size.places(), unit.plural) }
-  }
-
   // The middles come second, so that centering never changes which mistake is reported.
-  if is_centered {
-    for _, size in sheet.sizes {
-      :narrowed(_, rounded) = size.change else continue
-      places = centered_places(rounded)
-      if places > max_written_places { fail too_fine(size, places, "{unit.plural} to be centered") }
-    }
-  }
-
+  check_places(sheet, is_centered: false)
+  if is_centered { check_places(sheet, is_centered: true) }
   drawing_lines(sheet, is_centered).join("")
 }
 
-fn too_fine(size: ConvertedSize, places: Int, written_in: Str) -> Mistake {
-  Mistake {
-    line: size.drawn.line,
-    message: "`{size.drawn.name}` needs {places} decimal places in {written_in}, "
-      + "and a drawing can have only {max_written_places}",
+spec fn is_too_fine(size: ConvertedSize) -> Bool {
+  match size.change {
+    :narrowed(_, rounded) => rounded.places > 12
+    :rounded(_, rounded) => rounded.places > 12
   }
+}
+
+spec fn has_too_fine_middle(size: ConvertedSize) -> Bool {
+  size.change is :narrowed(_, rounded) and places_of_middle(rounded) > 12
+}
+
+// The places that the middle of these limits has: theirs, or one more if it falls between two
+// steps.
+spec fn places_of_middle(rounded: RoundedLimits) -> Int {
+  RoundedLimits { limits, unit, places } = rounded
+  if is_exact((limits.low + limits.high) / 2, unit, places) { places } else { places + 1 }
+}
+
+// Refuses the first size that would be written with more places than a drawing may have.
+fn check_places(sheet: Sheet, is_centered: Bool) {
+  for _, size in sheet.sizes {
+    places = places_needed(size, is_centered)
+    if places <= max_written_places { continue }
+    unit = sheet.drawn_in.other()
+    purpose = if is_centered { " to be centered" } else { "" }
+    fail Mistake {
+      line: size.drawn.line,
+      message: "`{size.drawn.name}` needs {places} decimal places in {unit.plural}{purpose}, "
+        + "and a drawing can have only {max_written_places}",
+    }
+  }
+}
+
+fn places_needed(size: ConvertedSize, is_centered: Bool) -> Int {
+  if is_centered and size.change is :narrowed(_, rounded) { return centered_places(rounded) }
+  size.places()
+}
+
+fn centered_places(rounded: RoundedLimits) -> Int {
+  claim result == places_of_middle(rounded)
+
+  RoundedLimits { limits, unit, places } = rounded
+  if unit.states_exactly(limits.tolerance() / 2, places) { places } else { places + 1 }
+}
+
+// Whether `text` is a figure, ± and a deviation, which give exactly these limits.
+spec fn reads_as_centered(text: [u8], rounded: RoundedLimits) -> Bool {
+  RoundedLimits { limits, unit, .. } = rounded
+  places = Places.of(places_of_middle(rounded)) else return false
+  middle = (limits.low + limits.high) / 2
+  deviation = limits.high - middle
+  middle - deviation == limits.low and any at in 0..text.size - 3 {
+    text[at..at + 3] == " ±"
+      and reads_as(text[..at], middle, unit, places)
+      and reads_as(text[at + 3..], deviation, unit, places)
+  }
+}
+
+fn centered(rounded: RoundedLimits) -> Text {
+  require rounded.places <= max_written_places
+  claim reads_as_centered(result, rounded)
+
+  middle = rounded.limits.low + rounded.limits.tolerance() / 2
+  toleranced(middle, RoundedLimits { ..rounded, places: centered_places(rounded) })
 }
 
 fn drawing_lines(sheet: Sheet, is_centered: Bool) -> List<Text> {
@@ -181,39 +217,4 @@ fn deviation_text(deviation: i128, unit: Unit, places: Places) -> Text {
   if deviation == 0 { return "0" }
   figure = unit.figure(deviation, places)
   if deviation > 0 { "+{figure}" } else { figure }
-}
-
-// The places that the middle of these limits has: theirs, or one more if it falls between two
-// steps.
-spec fn places_of_middle(rounded: RoundedLimits) -> Int {
-  RoundedLimits { limits, unit, places } = rounded
-  if is_exact((limits.low + limits.high) / 2, unit, places) { places } else { places + 1 }
-}
-
-// Whether `text` is a figure, ± and a deviation, which give exactly these limits.
-spec fn reads_as_centered(text: [u8], rounded: RoundedLimits) -> Bool {
-  RoundedLimits { limits, unit, .. } = rounded
-  places = Places.of(places_of_middle(rounded)) else return false
-  middle = (limits.low + limits.high) / 2
-  deviation = limits.high - middle
-  middle - deviation == limits.low and any at in 0..text.size - 3 {
-    text[at..at + 3] == " ±"
-      and reads_as(text[..at], middle, unit, places)
-      and reads_as(text[at + 3..], deviation, unit, places)
-  }
-}
-
-fn centered_places(rounded: RoundedLimits) -> Int {
-  claim result == places_of_middle(rounded)
-
-  RoundedLimits { limits, unit, places } = rounded
-  if unit.states_exactly(limits.tolerance() / 2, places) { places } else { places + 1 }
-}
-
-fn centered(rounded: RoundedLimits) -> Text {
-  require rounded.places <= max_written_places
-  claim reads_as_centered(result, rounded)
-
-  middle = rounded.limits.low + rounded.limits.tolerance() / 2
-  toleranced(middle, RoundedLimits { ..rounded, places: centered_places(rounded) })
 }

@@ -1,5 +1,5 @@
 // A drawing with each of its sizes converted to the other system.
-import ./conversion { RoundedLimits, Limits, Loss, is_shortest, is_widest }
+import ./conversion { Limits, Loss, RoundedLimits, is_shortest, is_widest }
 import ./drawing { Dimension, Drawing, Extent, Pair }
 import ./fit { Clearance }
 import ./length { Places, Unit, is_exact }
