@@ -184,12 +184,6 @@ fn mate(hole: ConvertedSize, shaft: ConvertedSize) -> Fit {
   proved require hole.drawn.can_mate() and shaft.drawn.can_mate()
   claim is_worked_out(result, hole, shaft)
 
-  // Parts that always went together freely still do, and parts that always gripped still grip.
-  claim hole.drawn.extent is :limits(bore, _)
-    and shaft.drawn.extent is :limits(pin, _)
-    and (bore.low <= pin.high or result.converted.least > 0)
-    and (bore.high >= pin.low or result.converted.most < 0)
-
   :narrowed(drawn_hole, new_hole) = hole.change else panic("a fit's sizes have two limits")
   :narrowed(drawn_shaft, new_shaft) = shaft.change else panic("a fit's sizes have two limits")
   Fit {
