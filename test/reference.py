@@ -9,13 +9,62 @@ import os
 import random
 import re
 import subprocess
+from dataclasses import dataclass
 from fractions import Fraction
 
 STOCK = 200
 PLACES = [0, 1, 2, 2, 3, 3, 4, 4, 5, 12]
+OTHER = {"in": "mm", "mm": "in"}
 MILLIMETERS = {"in": Fraction(254, 10), "mm": Fraction(1)}
 
 rng = random.Random(1)
+
+
+@dataclass
+class Size:
+    """A size that has two limits, in the unit that it's drawn in."""
+
+    written: str
+    low: Fraction
+    high: Fraction
+    nominal: Fraction | None = None  # A size that's written as its two limits has none.
+    implied_deviation: Fraction | None = None
+
+
+@dataclass
+class Converted:
+    """The limits that the spec asks for, in the other unit."""
+
+    low: Fraction
+    high: Fraction
+    places: int
+    share_lost: Fraction
+
+    def text(self):
+        return f"{decimal(self.low, self.places)} to {decimal(self.high, self.places)}"
+
+
+@dataclass
+class Item:
+    """An item of stock, with its limits in millimeters."""
+
+    written: str
+    low: Fraction
+    high: Fraction
+
+
+@dataclass
+class Drawing:
+    """A drawing of sizes that have two limits, and the options to run it with."""
+
+    unit: str
+    options: list[str]
+    tolerances: dict[str, Fraction]
+    title_block: list[str]
+    body: list[str]
+    sizes: dict[str, Size]
+    allowances: dict[str, Fraction]
+    fits: list[list[str]]
 
 
 def decimal(value, places):
@@ -24,6 +73,10 @@ def decimal(value, places):
     digits = str(steps).zfill(places + 1)
     point = len(digits) - places
     return ("-" if value < 0 else "") + (digits[:point] + "." + digits[point:]).rstrip(".")
+
+
+def trimmed(value):
+    return decimal(value, 18).rstrip("0").rstrip(".")
 
 
 def mixed(value):
@@ -53,7 +106,6 @@ def implied(tolerances, form):
 
 
 def random_size(unit, tolerances):
-    """Returns how a size is written, its two limits, any deviation that was implied, and any nominal."""
     places = rng.choice(PLACES)
     is_fraction = unit == "in" and rng.random() < 0.2
     step = Fraction(1, 64 if is_fraction else 10**places)
@@ -63,31 +115,45 @@ def random_size(unit, tolerances):
     below, above = rng.randint(0, 30) * step, rng.randint(1, 30) * step
     low, high = nominal - below, nominal + above
     ways = [
-        (f"{show(nominal)} ±{show(above)}", nominal - above, high, nominal),
-        (f"{show(nominal)} +{show(above)} -{show(below)}", low, high, nominal),
-        (f"{show(low)} to {show(high)}", low, high, None),
-        (f"{show(nominal)} +{show(above + below)}/+{show(below)}", nominal + below, high + below, nominal),
+        Size(f"{show(nominal)} ±{show(above)}", nominal - above, high, nominal),
+        Size(f"{show(nominal)} +{show(above)} -{show(below)}", low, high, nominal),
+        Size(f"{show(low)} to {show(high)}", low, high),
+        Size(f"{show(nominal)} +{show(above + below)}/+{show(below)}", nominal + below, high + below, nominal),
     ]
-    ways = [(written, least, most, None, middle) for written, least, most, middle in ways]
     if places and not is_fraction:
-        ways.append((f"{show(high)}/{show(low)}", low, high, None, None))
+        ways.append(Size(f"{show(high)}/{show(low)}", low, high))
     alone = show(nominal)
     form = "fraction" if "/" in alone else form_name(len(alone.partition(".")[2]))
     deviation = implied(tolerances, form)
     if deviation and deviation <= nominal:
-        ways += [(alone, nominal - deviation, nominal + deviation, deviation, nominal)] * 2
+        ways += [Size(alone, nominal - deviation, nominal + deviation, nominal, deviation)] * 2
     return rng.choice(ways)
 
 
-def shortest(low, high, percent):
-    """Returns the two figures that the spec asks for, and their places."""
-    places = 0
-    while True:
+def percents(unit):
+    """Returns the allowances to choose from. Millimeters seldom have exact inches, so they get no 0%."""
+    return ["0.01", "1", "10", "10", "50", "99.99"] + (["0"] if unit == "in" else [])
+
+
+def in_other_unit(length, unit):
+    return length * MILLIMETERS[unit] / MILLIMETERS[OTHER[unit]]
+
+
+def convert(size, unit, percent):
+    low, high = in_other_unit(size.low, unit), in_other_unit(size.high, unit)
+    for places in itertools.count():
         step = Fraction(1, 10**places)
         first, last = math.ceil(low / step) * step, math.floor(high / step) * step
         if last - first >= (high - low) * (1 - percent / 100):
-            return first, last, places
-        places += 1
+            return Converted(first, last, places, 1 - (last - first) / (high - low))
+
+
+def percent_shown(share):
+    return Fraction(math.ceil(share * 10000), 100)
+
+
+def implied_note(size):
+    return f" (implied ±{trimmed(size.implied_deviation)})" if size.implied_deviation else ""
 
 
 def span(cell):
@@ -103,7 +169,7 @@ def run(lines, options):
 
 def report(lines, options, stock):
     """Runs the program with the stock cut into lists, and returns the rows of its three tables."""
-    items = [f"{name}: {written}\n" for name, (written, _, _) in stock.items()]
+    items = [f"{name}: {item.written}\n" for name, item in stock.items()]
     cuts = sorted(rng.choices(range(len(items) + 1), k=rng.randint(0, 3)))
     for n, (start, end) in enumerate(zip([0, *cuts], [*cuts, len(items)])):
         with open(f"stock{n}", "w", encoding="utf-8") as file:
@@ -115,96 +181,111 @@ def report(lines, options, stock):
     return [[re.split("  +", row) for row in table] for table in tables]
 
 
-def random_stock():
-    """Returns how an item is written, and its limits in millimeters."""
+def random_item():
     unit = rng.choice(["in", "mm"])
-    written, low, high, deviation, _ = random_size(unit, {})
-    if deviation:
-        low = high = Fraction(written)
-    return f"{written} {unit}", low * MILLIMETERS[unit], high * MILLIMETERS[unit]
+    size = random_size(unit, {})
+    low, high = (size.nominal, size.nominal) if size.implied_deviation else (size.low, size.high)
+    return Item(f"{size.written} {unit}", low * MILLIMETERS[unit], high * MILLIMETERS[unit])
 
 
-def check_refusals(lines, title_lines, unit, tolerances):
-    """Puts in a figure whose tolerance nothing gives, and expects its line's number and no report."""
-    figures = {"X": "50", ".X": "50.0", ".XX": "50.00", ".XXXXXX": "50.000000", "fraction": "50 1/2"}
-    for form, figure in figures.items():
-        if implied(tolerances, form) is None and (unit, form) != ("mm", "fraction"):
-            at = rng.randint(title_lines, len(lines))
-            result = run([*lines[:at], f"extra: {figure}", *lines[at:]], [])
-            assert (result.returncode, result.stdout) == (1, ""), (form, tolerances)
-            assert result.stderr.startswith(f"drawing-limits: drawing:{at + 1}: `extra` needs"), result.stderr
-
-
-def check(unit, other, count, forms=(), has_max_loss=False, has_option=False):
-    percents = ["0.01", "1", "10", "10", "50", "99.99"] + (["0"] if unit == "in" else [])
-    drawing_percent, option_percent = rng.sample([each for each in percents if each != "10"], 2)
+def random_drawing(unit, count, forms, has_max_loss, has_option):
+    drawing_percent, option_percent = rng.sample([each for each in percents(unit) if each != "10"], 2)
     general = option_percent if has_option else drawing_percent if has_max_loss else "10"
     options = ["--max-loss", f"{option_percent}%"] if has_option else []
     tolerances = random_tolerances(unit, forms)
+    title_block = [f"units {unit}"] + ([f"max-loss {drawing_percent}%"] if has_max_loss else [])
+    title_block += [f"tolerance {form} ±{decimal(deviation, 12)}" for form, deviation in tolerances.items()]
 
-    lines = [f"units {unit}"] + ([f"max-loss {drawing_percent}%"] if has_max_loss else [])
-    lines += [f"tolerance {form} ±{decimal(deviation, 12)}" for form, deviation in tolerances.items()]
-    title_lines = len(lines)
-    sizes = {}
-    for n in range(count):
-        size = random_size(unit, tolerances)
-        own = rng.choice(percents) if rng.random() < 0.6 else None
-        sizes[f"s{n}"] = (*size, Fraction(own or general))
-        lines.append(f"s{n}: {size[0]}" + (f", max-loss {own}%" if own else ""))
-    by_size = sorted(sizes, key=lambda name: sizes[name][1])
+    body, sizes, allowances = [], {}, {}
+    for name in (f"s{n}" for n in range(count)):
+        sizes[name] = random_size(unit, tolerances)
+        own = rng.choice(percents(unit)) if rng.random() < 0.6 else None
+        allowances[name] = Fraction(own or general)
+        body.append(f"{name}: {sizes[name].written}" + (f", max-loss {own}%" if own else ""))
+
+    by_size = sorted(sizes, key=lambda name: sizes[name].low)
     fits = [rng.sample(neighbors, 2) for neighbors in zip(by_size, by_size[1:])]
-    lines += [f"fit {shaft} in {hole}" for shaft, hole in fits]
-    stock = {f"item{n}": random_stock() for n in range(STOCK)}
+    body += [f"fit {shaft} in {hole}" for shaft, hole in fits]
+    return Drawing(unit, options, tolerances, title_block, body, sizes, allowances, fits)
 
-    check_refusals(lines, title_lines, unit, tolerances)
-    size_rows, fit_rows, stock_rows = report(lines, options, stock)
 
-    scale = MILLIMETERS[unit] / MILLIMETERS[other]
-    drawn, converted = {}, {}
-    assert [row[0] for row in size_rows] == list(sizes)
-    for row in size_rows:
+def check_missing_tolerances(drawing):
+    """Puts in a figure whose tolerance nothing gives, and expects its line's number and no report."""
+    lines = drawing.title_block + drawing.body
+    figures = {"X": "50", ".X": "50.0", ".XX": "50.00", ".XXXXXX": "50.000000", "fraction": "50 1/2"}
+    for form, figure in figures.items():
+        if implied(drawing.tolerances, form) is None and (drawing.unit, form) != ("mm", "fraction"):
+            at = rng.randint(len(drawing.title_block), len(lines))
+            result = run([*lines[:at], f"extra: {figure}", *lines[at:]], [])
+            assert (result.returncode, result.stdout) == (1, ""), (form, drawing.tolerances)
+            assert result.stderr.startswith(f"drawing-limits: drawing:{at + 1}: `extra` needs"), result.stderr
+
+
+def check_size_rows(rows, drawing, converted):
+    assert [row[0] for row in rows] == list(drawing.sizes)
+    for row in rows:
         name, written_cell, drawn_cell, converted_cell, lost, allowed = row
-        written, low, high, deviation, _, percent = sizes[name]
-        first, last, places = shortest(low * scale, high * scale, percent)
-        share = 1 - (last - first) / ((high - low) * scale)
-        note = f" (implied ±{decimal(deviation, 13).rstrip('0').rstrip('.')})" if deviation else ""
-        assert written_cell == written + note, row
-        assert span(drawn_cell) == (low, high), row
-        assert converted_cell == f"{decimal(first, places)} to {decimal(last, places)}", row
-        assert Fraction(lost[:-1]) == Fraction(math.ceil(share * 10000), 100) <= percent, row
+        size, percent = drawing.sizes[name], drawing.allowances[name]
+        assert written_cell == size.written + implied_note(size), row
+        assert span(drawn_cell) == (size.low, size.high), row
+        assert converted_cell == converted[name].text(), row
+        assert Fraction(lost[:-1]) == percent_shown(converted[name].share_lost) <= percent, row
         assert Fraction(allowed[:-1]) == percent, row
-        drawn[name], converted[name] = (low, high), (first, last)
 
-    assert [row[:2] for row in fit_rows] == fits
-    for row in fit_rows:
-        shaft, hole, before, after, label = row
-        kinds = []
-        for limits, cell in (converted, after), (drawn, before):
-            gaps = [bore - pin for bore in limits[hole] for pin in limits[shaft]]
-            assert span(cell) == (min(gaps), max(gaps)), row
-            is_loose, is_tight = max(gaps) > 0, min(gaps) < 0
-            kinds.append("transition" if is_loose and is_tight else "clearance" if is_loose else "interference")
-        assert label == (kinds[0] if kinds[0] == kinds[1] else "{} (drawn as {})".format(*kinds)), row
 
+def clearance(shaft, hole):
+    gaps = [bore - pin for bore in (hole.low, hole.high) for pin in (shaft.low, shaft.high)]
+    return min(gaps), max(gaps)
+
+
+def kind_of_fit(least, most):
+    is_loose, is_tight = most > 0, least < 0
+    return "transition" if is_loose and is_tight else "clearance" if is_loose else "interference"
+
+
+def check_fit_rows(rows, drawing, converted):
+    assert [row[:2] for row in rows] == drawing.fits
+    for row in rows:
+        shaft, hole, drawn_cell, converted_cell, label = row
+        before = clearance(drawing.sizes[shaft], drawing.sizes[hole])
+        after = clearance(converted[shaft], converted[hole])
+        assert (span(drawn_cell), span(converted_cell)) == (before, after), row
+        drawn_kind, kind = kind_of_fit(*before), kind_of_fit(*after)
+        assert label == (kind if kind == drawn_kind else f"{kind} (drawn as {drawn_kind})"), row
+
+
+def check_stock_rows(rows, drawing, converted, stock):
+    other = OTHER[drawing.unit]
     expected = []
-    for name in sizes:
-        low, high = (limit * MILLIMETERS[unit] for limit in drawn[name])
-        first, last = (limit * MILLIMETERS[other] for limit in converted[name])
+    for name, size in drawing.sizes.items():
+        low, high = (limit * MILLIMETERS[drawing.unit] for limit in (size.low, size.high))
+        first, last = (limit * MILLIMETERS[other] for limit in (converted[name].low, converted[name].high))
         expected += [
-            (name, item, least < first or most > last, least == most)
-            for item, (_, least, most) in stock.items()
-            if low <= least and most <= high
+            (name, item_name, item.low < first or item.high > last, item.low == item.high)
+            for item_name, item in stock.items()
+            if low <= item.low and item.high <= high
         ] or [(name, "(none)", False, False)]
-    assert [(*row[:2], "outside" in row[-1], "no tolerance" in row[-1]) for row in stock_rows] == expected
-    assert sum(item != "(none)" for _, item, _, _ in expected) > count / 50
+    assert [(*row[:2], "outside" in row[-1], "no tolerance" in row[-1]) for row in rows] == expected
+
+    # The check would show little if hardly any stock matched.
+    assert sum(item_name != "(none)" for _, item_name, _, _ in expected) > len(drawing.sizes) / 50
+
+
+def check_report(unit, count, forms=(), has_max_loss=False, has_option=False):
+    """Checks all three tables in the report of a random drawing and random stock."""
+    drawing = random_drawing(unit, count, forms, has_max_loss, has_option)
+    stock = {f"item{n}": random_item() for n in range(STOCK)}
+    converted = {name: convert(size, unit, drawing.allowances[name]) for name, size in drawing.sizes.items()}
+
+    check_missing_tolerances(drawing)
+    size_rows, fit_rows, stock_rows = report(drawing.title_block + drawing.body, drawing.options, stock)
+    check_size_rows(size_rows, drawing, converted)
+    check_fit_rows(fit_rows, drawing, converted)
+    check_stock_rows(stock_rows, drawing, converted, stock)
 
 
 def nearest(value, places):
     return Fraction(math.floor(value * 10**places + Fraction(1, 2)), 10**places)
-
-
-def trimmed(value):
-    return decimal(value, 18).rstrip("0").rstrip(".")
 
 
 def random_single(unit, scale, percent):
@@ -249,11 +330,10 @@ def centered_callout(first, last, places):
 def check_callouts(unit, other, count):
     """Checks the report of a drawing with callouts, its two redrawings, and the reports of those."""
     scale = MILLIMETERS[unit] / MILLIMETERS[other]
-    percents = ["0.01", "1", "10", "10", "50", "99.99"] + (["0"] if unit == "in" else [])
     lines, rows, redrawn, too_fine, mating = {}, {}, {}, [], []
     centered, too_fine_centered = {}, []
     for name in (f"s{n}" for n in range(count)):
-        percent = rng.choice(percents)
+        percent = rng.choice(percents(unit))
         start, symbol = rng.choice(["", "", "2X ", "144X "]), rng.choice(["", "Ø", "⌀", "R"])
         end = rng.choice(["", "", " THRU", " TYP", " THRU TYP", " TYP THRU"])
         note = ""
@@ -264,13 +344,15 @@ def check_callouts(unit, other, count):
             if written.endswith("REF") and rng.random() < 0.5:
                 body = f"({body[:-4]})"
         else:
-            written, low, high, deviation, nominal = random_size(unit, {})
-            first, last, places = shortest(low * scale, high * scale, Fraction(percent))
+            drawn = random_size(unit, {})
+            converted = convert(drawn, unit, Fraction(percent))
+            written, low, high, nominal = drawn.written, drawn.low, drawn.high, drawn.nominal
+            first, last, places = converted.low, converted.high, converted.places
             size = callout(nominal and nominal * scale, low * scale, high * scale, first, last, places)
             centered_size, centered_places = centered_callout(first, last, places)
             before, after = (low, high), f"{decimal(first, places)} to {decimal(last, places)}"
             share, body = 1 - (last - first) / ((high - low) * scale), symbol + written
-            note = f" (implied ±{trimmed(deviation)})" if deviation else ""
+            note = implied_note(drawn)
             mating += [name] * (symbol != "R")
         lines[name] = f"{name}: {start}{body}{end}, max-loss {percent}%"
         rows[name] = [name, start + body + end + note, before, after, Fraction(math.ceil(share * 10000), 100)]
@@ -317,9 +399,9 @@ def check_callouts(unit, other, count):
 
 every_form = [*map(form_name, PLACES), "fraction"]
 title_blocks = [[], ["fraction"], ["X"], [".XX", ".XXX"], every_form]
-for units in ("in", "mm"), ("mm", "in"):
-    check(*units, 5000)
+for unit in "in", "mm":
+    check_report(unit, 5000)
     for choices in itertools.product(title_blocks, [False, True], [False, True]):
-        check(*units, 200, *choices)
+        check_report(unit, 200, *choices)
 for units in ("in", "mm"), ("mm", "in"):
     check_callouts(*units, 5000)
