@@ -16,6 +16,8 @@ STOCK = 200
 PLACES = [0, 1, 2, 2, 3, 3, 4, 4, 5, 12]
 OTHER = {"in": "mm", "mm": "in"}
 MILLIMETERS = {"in": Fraction(254, 10), "mm": Fraction(1)}
+REDRAW = ["--redraw"]
+CENTER = ["--redraw", "--centered"]
 
 rng = random.Random(1)
 
@@ -284,124 +286,201 @@ def check_report(unit, count, forms=(), has_max_loss=False, has_option=False):
     check_stock_rows(stock_rows, drawing, converted, stock)
 
 
+@dataclass
+class Single:
+    """A MAX, a MIN or a reference, in the unit that it's drawn in."""
+
+    word: str
+    figure: str
+    value: Fraction
+    last_place: Fraction
+
+
+@dataclass
+class Redrawn:
+    """A size's figures in a redrawing, without its marks."""
+
+    text: str
+    places: int
+
+
+@dataclass
+class Answers:
+    """What the report and the two redrawings have to say of a size."""
+
+    drawn_limits: tuple[Fraction, Fraction] | str  # This is what `limits` gives.
+    converted_cell: str
+    share_lost: Fraction
+    redrawn: Redrawn
+    centered: Redrawn
+
+
+@dataclass
+class Callout:
+    """A size of any kind, with the marks around it."""
+
+    name: str
+    line: str
+    as_drawn: str
+    opening: str  # Its count and its symbol.
+    closing: str
+    can_mate: bool
+    answers: Answers
+
+    def redrawn_line(self, is_centered):
+        figures = self.answers.centered if is_centered else self.answers.redrawn
+        return f"{self.name}: {self.opening}{figures.text}{self.closing}"
+
+
 def nearest(value, places):
     return Fraction(math.floor(value * 10**places + Fraction(1, 2)), 10**places)
 
 
-def random_single(unit, scale, percent):
-    """Returns a MAX, a MIN or a reference, its Limits cells, its share lost, and its places."""
+def random_single(unit):
     word, places = rng.choice(["MAX", "MIN", "REF"]), rng.choice(PLACES)
     value = Fraction(rng.randint(word == "MAX", rng.choice([3, 300, 10**8])), 10**places)
-    figure, last_place = decimal(value, places), Fraction(1, 10**places)
     if unit == "in" and rng.random() < 0.3:
         value = rng.choice([0, 0, 3]) + Fraction(rng.randint(1, 15), rng.choice([16, 128, 4096]))
-        figure, last_place = mixed(value), Fraction(1, 64)
-    exact = value * scale
+        return Single(word, mixed(value), value, Fraction(1, 64))
+    return Single(word, decimal(value, places), value, Fraction(1, 10**places))
+
+
+def single_answers(single, unit, percent):
+    exact = in_other_unit(single.value, unit)
     for places in itertools.count():
         step = Fraction(1, 10**places)
         down, up = math.floor(exact / step) * step, math.ceil(exact / step) * step
-        rounded = {"MAX": down, "MIN": up, "REF": nearest(exact, places)}[word]
-        share = abs(rounded - exact) / (last_place * scale)
-        if share <= percent / 100 and (word, rounded) != ("MAX", 0):
-            return f"{figure} {word}", f"{trimmed(value)} {word}", f"{trimmed(rounded)} {word}", share, places
+        rounded = {"MAX": down, "MIN": up, "REF": nearest(exact, places)}[single.word]
+        share = abs(rounded - exact) / in_other_unit(single.last_place, unit)
+        if share <= percent / 100 and (single.word, rounded) != ("MAX", 0):
+            text = f"{trimmed(rounded)} {single.word}"
+            redrawn = Redrawn(text, places)
+            return Answers(f"{trimmed(single.value)} {single.word}", text, share, redrawn, centered=redrawn)
 
 
-def callout(nominal, low, high, first, last, places):
-    """Returns how a size with two limits is redrawn. Its drawn figures are in the new unit."""
-    if nominal is None:
-        return f"{decimal(first, places)} to {decimal(last, places)}"
-    middle = nearest(nominal, places)
-    if low <= nominal <= high and not first <= middle <= last:
-        middle = min(first, last, key=lambda limit: abs(limit - middle))
-    if last - middle == middle - first:
-        return f"{decimal(middle, places)} ±{decimal(last - middle, places)}"
-    deviations = [("+" * (gap > 0) + decimal(gap, places)) if gap else "0" for gap in (last - middle, first - middle)]
-    return " ".join([decimal(middle, places), *deviations])
+def redrawn_text(size, unit, converted):
+    """Returns how a size with two limits is written by --redraw alone."""
+    if size.nominal is None:
+        return converted.text()
+    places = converted.places
+    nominal = nearest(in_other_unit(size.nominal, unit), places)
+    if size.low <= size.nominal <= size.high and not converted.low <= nominal <= converted.high:
+        nominal = min(converted.low, converted.high, key=lambda limit: abs(limit - nominal))
+    above, below = converted.high - nominal, converted.low - nominal
+    if above == -below:
+        return f"{decimal(nominal, places)} ±{decimal(above, places)}"
+    deviations = [("+" * (gap > 0) + decimal(gap, places)) if gap else "0" for gap in (above, below)]
+    return " ".join([decimal(nominal, places), *deviations])
 
 
-def centered_callout(first, last, places):
-    """Returns how a size with two limits is written with --centered, and in how many places."""
-    middle, half = (first + last) / 2, (last - first) / 2
+def centered(converted):
+    middle, half = (converted.low + converted.high) / 2, (converted.high - converted.low) / 2
+    places = converted.places
     while (middle * 10**places).denominator != 1:
         places += 1
-    return f"{decimal(middle, places)} ±{decimal(half, places)}", places
+    return Redrawn(f"{decimal(middle, places)} ±{decimal(half, places)}", places)
 
 
-def check_callouts(unit, other, count):
+def size_answers(size, unit, percent):
+    converted = convert(size, unit, percent)
+    redrawn = Redrawn(redrawn_text(size, unit, converted), converted.places)
+    return Answers((size.low, size.high), converted.text(), converted.share_lost, redrawn, centered(converted))
+
+
+def random_callout(name, unit):
+    percent = rng.choice(percents(unit))
+    count, symbol = rng.choice(["", "", "2X ", "144X "]), rng.choice(["", "Ø", "⌀", "R"])
+    closing = rng.choice(["", "", " THRU", " TYP", " THRU TYP", " TYP THRU"])
+    if rng.random() < 0.4:
+        single = random_single(unit)
+        has_brackets = single.word == "REF" and rng.random() < 0.5
+        body = f"({symbol}{single.figure})" if has_brackets else f"{symbol}{single.figure} {single.word}"
+        note, can_mate, answers = "", False, single_answers(single, unit, Fraction(percent))
+    else:
+        size = random_size(unit, {})
+        body = symbol + size.written
+        note, can_mate, answers = implied_note(size), symbol != "R", size_answers(size, unit, Fraction(percent))
+    written = count + body + closing
+    line = f"{name}: {written}, max-loss {percent}%"
+    return Callout(name, line, written + note, count + symbol, closing, can_mate, answers)
+
+
+def limits(cell):
+    """Returns a Limits cell's two figures, or its text if it's a MAX, a MIN or a reference."""
+    return span(cell) if " to " in cell else cell
+
+
+def drawing_lines(unit, callouts, fits):
+    return [f"units {unit}", *(callout.line for callout in callouts), *fits]
+
+
+def check_callout_report(unit, callouts, fits):
+    """Checks the sizes and the stock in the report, and returns its rows for the fits."""
+    size_rows, fit_rows, stock_rows = report(drawing_lines(unit, callouts, fits), [], {})
+    for row, callout in zip(size_rows, callouts, strict=True):
+        name, written_cell, drawn_cell, converted_cell, lost, _ = row
+        assert (name, written_cell) == (callout.name, callout.as_drawn), row
+        assert limits(drawn_cell) == callout.answers.drawn_limits, row
+        assert converted_cell == callout.answers.converted_cell, row
+        assert Fraction(lost[:-1]) == percent_shown(callout.answers.share_lost), row
+    assert stock_rows == [[callout.name, "(none)"] for callout in callouts if callout.can_mate]
+    return fit_rows
+
+
+def check_refused(unit, callouts, fits, options, accepted):
+    """Expects a refusal at the line of the first callout that isn't among those accepted."""
+    names = {callout.name for callout in accepted}
+    line = next(line for line, callout in enumerate(callouts, start=2) if callout.name not in names)
+    result = run(drawing_lines(unit, callouts, fits), options)
+    assert (result.returncode, result.stdout) == (1, "")
+    assert result.stderr.startswith(f"drawing-limits: drawing:{line}: "), result.stderr
+
+
+def check_redrawn(unit, callouts, fits, options, fit_rows):
+    """Checks a redrawing, and that its own report has the converted limits and clearances."""
+    result = run(drawing_lines(unit, callouts, fits), options)
+    assert (result.returncode, result.stderr) == (0, ""), result.stderr
+    sizes = [callout.redrawn_line(is_centered=options == CENTER) for callout in callouts]
+    expected = [f"units {OTHER[unit]}", *sizes, *fits]
+    for line, wanted in itertools.zip_longest(result.stdout.splitlines(), expected):
+        assert line == wanted, (line, wanted)
+
+    sizes_again, fits_again, _ = report(expected, [], {})
+    for row, callout in zip(sizes_again, callouts, strict=True):
+        assert (row[0], limits(row[2])) == (callout.name, limits(callout.answers.converted_cell)), row
+    assert [row[:3] for row in fits_again] == [[*row[:2], row[3]] for row in fit_rows]
+
+
+def check_callouts(unit, count):
     """Checks the report of a drawing with callouts, its two redrawings, and the reports of those."""
-    scale = MILLIMETERS[unit] / MILLIMETERS[other]
-    lines, rows, redrawn, too_fine, mating = {}, {}, {}, [], []
-    centered, too_fine_centered = {}, []
-    for name in (f"s{n}" for n in range(count)):
-        percent = rng.choice(percents(unit))
-        start, symbol = rng.choice(["", "", "2X ", "144X "]), rng.choice(["", "Ø", "⌀", "R"])
-        end = rng.choice(["", "", " THRU", " TYP", " THRU TYP", " TYP THRU"])
-        note = ""
-        if rng.random() < 0.4:
-            written, before, after, share, places = random_single(unit, scale, Fraction(percent))
-            size, body = after, symbol + written
-            centered_size, centered_places = size, places
-            if written.endswith("REF") and rng.random() < 0.5:
-                body = f"({body[:-4]})"
-        else:
-            drawn = random_size(unit, {})
-            converted = convert(drawn, unit, Fraction(percent))
-            written, low, high, nominal = drawn.written, drawn.low, drawn.high, drawn.nominal
-            first, last, places = converted.low, converted.high, converted.places
-            size = callout(nominal and nominal * scale, low * scale, high * scale, first, last, places)
-            centered_size, centered_places = centered_callout(first, last, places)
-            before, after = (low, high), f"{decimal(first, places)} to {decimal(last, places)}"
-            share, body = 1 - (last - first) / ((high - low) * scale), symbol + written
-            note = implied_note(drawn)
-            mating += [name] * (symbol != "R")
-        lines[name] = f"{name}: {start}{body}{end}, max-loss {percent}%"
-        rows[name] = [name, start + body + end + note, before, after, Fraction(math.ceil(share * 10000), 100)]
-        redrawn[name] = f"{name}: {start}{symbol}{size}{end}"
-        too_fine += [name] * (places > 12)
-        centered[name] = f"{name}: {start}{symbol}{centered_size}{end}"
-        too_fine_centered += [name] * (centered_places > 12)
+    callouts = [random_callout(f"s{n}", unit) for n in range(count)]
+    redrawable = [callout for callout in callouts if callout.answers.redrawn.places <= 12]
+    centerable = [callout for callout in redrawable if callout.answers.centered.places <= 12]
 
-    def limits(cell):
-        return span(cell) if " to " in cell else cell
+    # The fits are between sizes that every redrawing keeps.
+    mating = [callout for callout in callouts if callout.can_mate][:200]
+    names = [callout.name for callout in mating if callout.answers.centered.places <= 12]
+    fits = ["fit {} in {}".format(*rng.sample(names, 2)) for _ in range(50)]
+    fit_rows = check_callout_report(unit, callouts, fits)
 
-    kept = [name for name in lines if name not in too_fine]
-    pairs = [rng.sample([name for name in mating[:200] if name not in too_fine_centered], 2) for _ in range(50)]
-    fits = [f"fit {shaft} in {hole}" for shaft, hole in pairs]
-    whole = [f"units {unit}", *lines.values(), *fits]
-    size_rows, fit_rows, stock_rows = report(whole, [], {})
-    assert [[*row[:2], limits(row[2]), row[3], Fraction(row[4][:-1])] for row in size_rows] == list(rows.values())
-    assert stock_rows == [[name, "(none)"] for name in mating]
+    check_refused(unit, callouts, fits, REDRAW, accepted=redrawable)
+    check_redrawn(unit, redrawable, fits, REDRAW, fit_rows)
 
-    def check_refused(names, options, refused):
-        result = run([f"units {unit}", *(lines[name] for name in names), *fits], options)
-        assert (result.returncode, result.stdout) == (1, "")
-        assert result.stderr.startswith(f"drawing-limits: drawing:{names.index(refused) + 2}: "), result.stderr
-
-    def check_redrawn(names, options, callouts):
-        result = run([f"units {unit}", *(lines[name] for name in names), *fits], options)
-        assert (result.returncode, result.stderr) == (0, ""), result.stderr
-        expected = [f"units {other}", *(callouts[name] for name in names), *fits]
-        for line, wanted in itertools.zip_longest(result.stdout.splitlines(), expected):
-            assert line == wanted, (line, wanted)
-
-        sizes_again, fits_again, _ = report(expected, [], {})
-        assert [(row[0], limits(row[2])) for row in sizes_again] == [(name, limits(rows[name][3])) for name in names]
-        assert [row[:3] for row in fits_again] == [[*row[:2], row[3]] for row in fit_rows]
-
-    check_refused(list(lines), ["--redraw"], too_fine[0])
-    check_redrawn(kept, ["--redraw"], redrawn)
-
-    centering = ["--redraw", "--centered"]
-    check_refused(list(lines), centering, too_fine[0])
-    check_refused(kept, centering, next(name for name in kept if name in too_fine_centered))
-    check_redrawn([name for name in kept if name not in too_fine_centered], centering, centered)
+    # A middle is blamed only if no size itself needs too many places.
+    check_refused(unit, callouts, fits, CENTER, accepted=redrawable)
+    check_refused(unit, redrawable, fits, CENTER, accepted=centerable)
+    check_redrawn(unit, centerable, fits, CENTER, fit_rows)
 
 
-every_form = [*map(form_name, PLACES), "fraction"]
-title_blocks = [[], ["fraction"], ["X"], [".XX", ".XXX"], every_form]
-for unit in "in", "mm":
-    check_report(unit, 5000)
-    for choices in itertools.product(title_blocks, [False, True], [False, True]):
-        check_report(unit, 200, *choices)
-for units in ("in", "mm"), ("mm", "in"):
-    check_callouts(*units, 5000)
+def main():
+    every_form = [*map(form_name, PLACES), "fraction"]
+    title_blocks = [[], ["fraction"], ["X"], [".XX", ".XXX"], every_form]
+    for unit in "in", "mm":
+        check_report(unit, 5000)
+        for choices in itertools.product(title_blocks, [False, True], [False, True]):
+            check_report(unit, 200, *choices)
+    for unit in "in", "mm":
+        check_callouts(unit, 5000)
+
+
+main()
