@@ -18,6 +18,12 @@ expect_text() {
   grep -qF -- "$2" "$1" || { echo "expected '$2' in $1, but got: $(cat "$1")"; exit 1; }
 }
 
+# Checks how many of a file's lines match a pattern.
+expect_count() {
+  count=$(grep -c -- "$2" "$1" || true)
+  [ "$count" = "$3" ] || { echo "expected $3 lines with '$2' in $1, but got $count"; exit 1; }
+}
+
 printf 'units in\nwidth: 2.50 ±.01\n' > plate
 expect_exit 0 "$PROGRAM" plate
 expect_text out '63.25 to 63.75'
@@ -29,20 +35,20 @@ awk 'BEGIN {
   for (n = 2; n <= 200000; n++) print "fit s" n - 1 " in s" n
 }' > large
 expect_exit 0 "$PROGRAM" large
-[ "$(grep -c 'implied' out)" = 200000 ] || { echo "sizes are missing"; exit 1; }
-[ "$(grep -c ' clearance$' out)" = 199999 ] || { echo "fits are missing"; exit 1; }
+expect_count out 'implied' 200000
+expect_count out ' clearance$' 199999
 
 expect_exit 0 "$PROGRAM" large --redraw
 mv out redrawn
-[ "$(grep -c '±\| -' redrawn)" = 200000 ] || { echo "redrawn sizes are missing"; exit 1; }
+expect_count redrawn '±\| -' 200000
 expect_exit 0 "$PROGRAM" redrawn
-[ "$(grep -c ' clearance$' out)" = 199999 ] || { echo "redrawn fits are missing"; exit 1; }
+expect_count out ' clearance$' 199999
 
 expect_exit 0 "$PROGRAM" large --redraw --centered
 mv out centered
-[ "$(grep -c '±' centered)" = 200000 ] || { echo "centered sizes are missing"; exit 1; }
+expect_count centered '±' 200000
 expect_exit 0 "$PROGRAM" centered
-[ "$(grep -c ' clearance$' out)" = 199999 ] || { echo "centered fits are missing"; exit 1; }
+expect_count out ' clearance$' 199999
 
 printf 'units in\nwidth: wide\n' > mistaken
 expect_exit 1 "$PROGRAM" mistaken
