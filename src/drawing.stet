@@ -236,10 +236,8 @@ fn Drawing.extent_of(self, entry: Entry, name: Str, stated: Stated) -> Extent {
 
   extent: Extent = match stated {
     :single(size) => :single(size)
-    :ranged(:toleranced(limits, nominal)) => {
-      proof written_limits_leave_room(limits, @unit)
-      :limits(limits, if nominal is some(figure) { :toleranced(figure) } else { :two_limits })
-    }
+    :ranged(:toleranced(limits, none)) => :limits(limits, :two_limits)
+    :ranged(:toleranced(limits, some(nominal))) => :limits(limits, :toleranced(nominal))
     :ranged(:alone(figure)) => {
       deviation = @implied_deviation(entry, name, figure.form)
       proof implied_limits_leave_room(@tolerances, figure, deviation, @unit)

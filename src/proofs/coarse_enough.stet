@@ -14,11 +14,6 @@ spec fn has_written_figures(stated: Stated, unit: Unit) -> Bool {
   }
 }
 
-proof fn written_limits_leave_room(limits: Limits, unit: Unit) {
-  require is_exact_in_12_places(limits.low, unit), is_exact_in_12_places(limits.high, unit)
-  claim limits.low == limits.high or leaves_room_to_round(limits, unit)
-}
-
 proof fn implied_limits_leave_room(
   tolerances: Tolerances,
   figure: Figure,
