@@ -180,6 +180,8 @@ fn Drawing.add_dimension(edit self, entry: Entry, name: Str, text: Str) {
   // It never takes the place of an earlier one.
   claim every earlier, dimension in old @dimensions { @dimensions.get(earlier) == dimension }
 
+  claim if fails Mistake { line, .. } { line == entry.line }
+
   size_name.check(entry, name, @unit)
   if @dimensions.get(name) is some(earlier) {
     fail entry.mistake("`{name}` is already on line {earlier.line}")
